@@ -1,0 +1,15 @@
+# Notes
+
+## Open questions
+- **Can a returned row leave out columns?** The spec doesn't say. A returned row is compared whole with the qualifying rows, and the sort keys and the group are worked out from the row. A query that returns only unique ids can use the ids as its rows. One that hides its sort key, so that two rows of different ranks look the same, has to be changed to return the key too.
+- **Does the cap come before the offset and the limit?** The spec doesn't say. Here it does, as with `DISTINCT ON`, `LIMIT BY` and a search engine's collapsing: sort, cap each group, skip the offset, and then take the limit. The same sort keys choose a group's best rows and order the answer.
+- **What is "nearest"?** The spec doesn't say. Here it's a legal answer with the fewest missing and surplus rows, and among those, the fewest misplaced ones.
+
+## Rules that must always hold
+1. An answer that some ordering of the ties gives is never rejected.
+2. An answer that no ordering of the ties gives is never accepted.
+3. Duplicate rows count as many times as they appear.
+4. A tie that straddles the limit never excuses leaving out a strictly better row.
+5. A row is called required only if every legal answer has it, and optional only if some do and some don't. It can stand at each place that's given for it, and nowhere else.
+6. The nearest answer is legal, and no legal answer is nearer.
+7. The marks are the whole difference between what was returned and the nearest answer, so a legal answer gets none.
