@@ -1,0 +1,26 @@
+import random
+import ./model
+
+test "in every small world, exactly the model's answers are accepted" {
+  candidates = model.all_lists(model.small_rows, 3)
+  for world in model.small_worlds() {
+    query = world.query()
+    legal = world.legal_answers()
+    for answer in legal { expect query.accepts(answer) }
+    for answer in candidates { expect query.accepts(answer) == legal.has(answer) }
+  }
+}
+
+test "in larger worlds, a damaged answer is accepted only if the model gives it" (seed: u32) {
+  var rng = random.new(seed)
+  for _ in 0..20 {
+    world = model.random_world(edit rng)
+    query = world.query()
+    legal = world.legal_answers()
+    for answer in legal.first_items(10) + legal.last_items(10) {
+      expect query.accepts(answer)
+      damaged = world.damage(answer, edit rng)
+      expect query.accepts(damaged) == legal.has(damaged)
+    }
+  }
+}
