@@ -3,12 +3,26 @@
 
 pub module
 
+import ./core/layout { Layout }
 import ./core/ranking
 import ./core/verdict { Cell, Cut, Entry }
 
 pub type Count = verdict.Count
 pub type Direction = ranking.Direction
 pub type Nulls = ranking.Nulls
+pub type Places = layout.Places
+
+// What the legal answers do with one distinct row, which qualifies `copies` times. Each of them has
+// it from `at_least` to `at_most` times. It can stand at any of `places`, which is none if no legal
+// answer has it.
+pub data Standing<Row> { row: Row, copies: Size, at_least: Size, at_most: Size, places: Places? }
+
+// Whether every legal answer has a row, only some do, or none does.
+pub type Role = required | optional | excluded
+
+pub fn Standing.role(self) -> Role {
+  if @at_least > 0 { :required } else if @at_most > 0 { :optional } else { :excluded }
+}
 
 // A sort key is a NaN, or has one in it, so the rows have no order. `at` is the row's position.
 pub data NotANumber { at: Size }
@@ -93,6 +107,22 @@ pub fn Query.accepts(self, returned: [Row]) -> Bool {
   }
 
   verdict.is_legal(@entries(), @cut, answer)
+}
+
+// The standing of each distinct row, in sorted order. Rows that tie are in the order given.
+pub fn Query.standings(self) -> List<Standing<Row>> {
+  plan = @layout()
+  plan.ids_in_order().map(id => Standing {
+    row: @distinct[id],
+    copies: plan.kinds[id].copies,
+    at_least: plan.at_least(id),
+    at_most: plan.at_most(id),
+    places: plan.places(id),
+  })
+}
+
+fn Query.layout(self) -> Layout {
+  Layout(List.filled_by(@distinct.size, id => @entry(id)), @entries(), @cut)
 }
 
 fn Query.entries(self) -> List<Entry> { @qualifying.map(id => @entry(id)) }

@@ -1,0 +1,94 @@
+// Works out what all the legal answers have in common.
+//
+// Each tie fills the same places in all of them. It may fill those in any order, with any of its
+// rows, so long as no row is used more often than it appears and no cell goes over its quota.
+
+import ./verdict { Cell, Cut, Entry }
+
+// The places in the answer from `start` up to, but not including, `end`. The first place is 0.
+pub data Places { start: Size, end: Size } where start <= end
+
+pub fn Places.size(self) -> Size { @end - @start }
+
+// A distinct row. `cell` is a position in the Layout's `cells`.
+pub data Kind { copies: Size, cell: Size, rank: Size }
+
+// `quota` of a cell's `size` rows survive the cap.
+pub data CellCount { size: Size, quota: Size }
+
+// The rows of one rank. Those that survive the cap but get no place are lost to the offset or the
+// limit.
+pub data Tie { survivors: Size, places: Places, is_before_offset: Bool }
+
+pub type Layout {
+  pub readonly kinds: List<Kind>,  // by id
+  pub readonly cells: List<CellCount>,
+  pub readonly ties: List<Tie>,  // by rank
+}
+
+// `distinct` has each row once, at the position of its id. `rows` has the duplicates too.
+pub fn Layout.new(distinct: [Entry], rows: [Entry], cut: Cut) -> Layout {
+  var cell_numbers = Map<Cell, Size>(), kinds = List<Kind>(), tie_count: Size = 0
+  for row in distinct {
+    next = cell_numbers.size
+    cell = cell_numbers.get_or_insert(row.cell, next)
+    kinds.push(Kind { copies: 0, cell, rank: row.cell.rank })
+    tie_count = max(tie_count, row.cell.rank + 1)
+  }
+
+  var cells = List.filled(cell_numbers.size, CellCount { size: 0, quota: 0 })
+  for row in rows {
+    kinds[row.id].copies += 1
+    cells[kinds[row.id].cell].size += 1
+  }
+
+  var tie_sizes = List.filled(tie_count, Size(0))
+  for row in verdict.find_survivors(rows, cut.cap) {
+    cells[kinds[row.id].cell].quota += 1
+    tie_sizes[row.cell.rank] += 1
+  }
+
+  Layout { kinds, cells, ties: place_ties(tie_sizes, cut) }
+}
+
+// Lays the ties' survivors end to end, and finds the part of each that's inside the answer.
+fn place_ties(tie_sizes: [Size], cut: Cut) -> List<Tie> {
+  (first, last) = cut.window(tie_sizes.sum())
+  var ties = List<Tie>(), start: Size = 0
+  for survivors in tie_sizes {
+    end = start + survivors
+    places = Places { start: start.clamp(first, last) - first, end: end.clamp(first, last) - first }
+    ties.push(Tie { survivors, places, is_before_offset: end <= first })
+    start = end
+  }
+
+  ties
+}
+
+// The fewest copies of a row that a legal answer has. The worst case for it is that its own cell
+// bears all of the tie's losses, and that the cell's other rows are chosen first.
+pub fn Layout.at_least(self, id: Size) -> Size {
+  kind = @kinds[id]
+  (cell, tie) = (@cells[kind.cell], @ties[kind.rank])
+  lost = tie.survivors - tie.places.size()
+  rivals = cell.size - kind.copies
+  max(cell.quota - lost - rivals, 0)
+}
+
+// The most copies of a row that a legal answer has.
+pub fn Layout.at_most(self, id: Size) -> Size {
+  kind = @kinds[id]
+  min(kind.copies, min(@cells[kind.cell].quota, @ties[kind.rank].places.size()))
+}
+
+// Where a row can stand, or none if no legal answer has it.
+pub fn Layout.places(self, id: Size) -> Places? {
+  if @at_most(id) == 0 { none } else { @ties[@kinds[id].rank].places }
+}
+
+// Every id, best rank first.
+pub fn Layout.ids_in_order(self) -> List<Size> {
+  var ids: List<Size> = List.filled_by(@kinds.size, id => id)
+  ids.sort_by_int(id => @kinds[id].rank)
+  ids
+}

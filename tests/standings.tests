@@ -1,0 +1,56 @@
+import random
+import ties { Places, Query, Standing }
+import ./model { World }
+
+test "the rows above a tie at the limit are required, and those in it are optional" {
+  query = Query<Text>.of(["ccc", "bb", "a", "BB"]).order_by(word => word.size).limit(2)
+  expect query.standings().map(it => (it.row, it.role(), it.places)) == [
+    ("a", :required, Places { start: 0, end: 1 }),
+    ("bb", :optional, Places { start: 1, end: 2 }),
+    ("BB", :optional, Places { start: 1, end: 2 }),
+    ("ccc", :excluded, none),
+  ]
+}
+
+test "a duplicate is required if the rest of its tie can't fill the places" {
+  places = Places { start: 0, end: 2 }
+  expect Query.of([7, 7, 8, 7]).limit(2).standings() == [
+    Standing { row: 7, copies: 3, at_least: 1, at_most: 2, places },
+    Standing { row: 8, copies: 1, at_least: 0, at_most: 1, places },
+  ]
+}
+
+test "a row is required if its tie's other rows share one capped group" {
+  query = Query.of([10, 11, 12, 20]).cap_per_group(1, n => n / 10).limit(2)
+  expect query.standings().map(it => it.role()) == [:optional, :optional, :optional, :required]
+}
+
+test "the standings sum up the model's answers in every small world" {
+  for world in model.small_worlds() { check_standings(world) }
+}
+
+test "the standings sum up the model's answers in larger worlds" (seed: u32) {
+  var rng = random.new(seed)
+  for _ in 0..20 { check_standings(model.random_world(edit rng)) }
+}
+
+fn check_standings(world: World) {
+  legal = world.legal_answers()
+  standings = world.query().standings()
+  expect standings.map(it => it.row) == Set.of(world.rows).keys().sorted_by(row => -row.score)
+
+  for standing in standings {
+    row = standing.row
+    counts = legal.map(answer => answer.count(other => other == row))
+    expect standing.copies == world.rows.count(other => other == row)
+    expect counts.min() == standing.at_least and counts.max() == standing.at_most
+    expect (standing.role() == :required) == legal.all(answer => answer.has(row))
+    expect (standing.role() == :excluded) == not legal.any(answer => answer.has(row))
+    expect (standing.role() == :excluded) == (standing.places is none)
+
+    for at in 0..=world.rows.size {
+      may_stand = standing.places is some(places) and places.start <= at < places.end
+      expect may_stand == legal.any(answer => answer.get(at) == row)
+    }
+  }
+}
