@@ -1,0 +1,48 @@
+// A list of numbers that can raise all of its items from some position on, and find its greatest,
+// in logarithmic time.
+//
+// It's a segment tree over the steps from each item to the next, so raising changes just one leaf.
+
+// A run of steps. Their running total ends at `total`, and first reaches its `peak` at `peak_at`.
+data Span { total: Int, peak: Int, peak_at: Size }
+
+// The root is at 1, a span's halves are at twice its position and the next, and the leaves fill the
+// second half.
+pub type Peaks { spans: List<Span> }
+
+// At least `size` zeros. Any extra ones stay equal to the item before them.
+pub fn Peaks.new(size: Size) -> Peaks {
+  var leaves: Size = 1
+  while leaves < size { leaves *= 2 }
+
+  var spans = List.filled(2 * leaves, Span { total: 0, peak: 0, peak_at: 0 })
+  for at in 0..leaves { spans[leaves + at].peak_at = at }
+  for at in reverse 1..leaves { spans[at] = join(spans[2 * at], spans[2 * at + 1]) }
+  Peaks { spans }
+}
+
+// Adds `amount` to the item at `start`, and to all those after it.
+pub fn Peaks.raise_from(edit self, start: Size, amount: Int) {
+  var at = @spans.size / 2 + start
+  @spans[at].total += amount
+  @spans[at].peak += amount
+  while at > 1 {
+    at /= 2
+    @spans[at] = join(@spans[2 * at], @spans[2 * at + 1])
+  }
+}
+
+pub fn Peaks.last(self) -> Int { @spans[1].total }
+
+// The greatest item, and the first position that has it.
+pub fn Peaks.peak(self) -> (Int, Size) { (@spans[1].peak, @spans[1].peak_at) }
+
+fn join(left: Span, right: Span) -> Span {
+  total = left.total + right.total
+  right_peak = left.total + right.peak
+  if right_peak > left.peak {
+    Span { total, peak: right_peak, peak_at: right.peak_at }
+  } else {
+    Span { ..left, total }
+  }
+}
