@@ -4,13 +4,20 @@
 pub module
 
 import ./core/layout { Layout }
+import ./core/nearest
 import ./core/ranking
+import ./core/reports
 import ./core/verdict { Cell, Cut, Entry }
 
 pub type Count = verdict.Count
 pub type Direction = ranking.Direction
 pub type Nulls = ranking.Nulls
 pub type Places = layout.Places
+pub type Reason = nearest.Reason
+pub type Report<Row> = reports.Report<Row>
+pub type Missing<Row> = reports.Missing<Row>
+pub type Surplus<Row> = reports.Surplus<Row>
+pub type Misplaced<Row> = reports.Misplaced<Row>
 
 // What the legal answers do with one distinct row, which qualifies `copies` times. Each of them has
 // it from `at_least` to `at_most` times. It can stand at any of `places`, which is none if no legal
@@ -107,6 +114,19 @@ pub fn Query.accepts(self, returned: [Row]) -> Bool {
   }
 
   verdict.is_legal(@entries(), @cut, answer)
+}
+
+// Gives the verdict, the nearest legal answer, and how the returned rows differ from it.
+pub fn Query.check(self, returned: [Row]) -> Report<Row> {
+  plan = @layout()
+  repair = nearest.find(plan, returned.map(row => copy @ids.get(row)))
+
+  // The search is intricate, so the verdict has the last word on what it found.
+  if not verdict.is_legal(@entries(), @cut, repair.answer.map(pick => @entry(pick.id))) {
+    panic("the nearest answer is always legal")
+  }
+
+  reports.build(@accepts(returned), repair, plan, @distinct, returned)
 }
 
 // The standing of each distinct row, in sorted order. Rows that tie are in the order given.

@@ -65,11 +65,13 @@ fn place_ties(tie_sizes: [Size], cut: Cut) -> List<Tie> {
   ties
 }
 
+pub fn Layout.tie_of(self, id: Size) -> Tie { @ties[@kinds[id].rank] }
+
 // The fewest copies of a row that a legal answer has. The worst case for it is that its own cell
 // bears all of the tie's losses, and that the cell's other rows are chosen first.
 pub fn Layout.at_least(self, id: Size) -> Size {
   kind = @kinds[id]
-  (cell, tie) = (@cells[kind.cell], @ties[kind.rank])
+  (cell, tie) = (@cells[kind.cell], @tie_of(id))
   lost = tie.survivors - tie.places.size()
   rivals = cell.size - kind.copies
   max(cell.quota - lost - rivals, 0)
@@ -78,12 +80,12 @@ pub fn Layout.at_least(self, id: Size) -> Size {
 // The most copies of a row that a legal answer has.
 pub fn Layout.at_most(self, id: Size) -> Size {
   kind = @kinds[id]
-  min(kind.copies, min(@cells[kind.cell].quota, @ties[kind.rank].places.size()))
+  min(kind.copies, min(@cells[kind.cell].quota, @tie_of(id).places.size()))
 }
 
 // Where a row can stand, or none if no legal answer has it.
 pub fn Layout.places(self, id: Size) -> Places? {
-  if @at_most(id) == 0 { none } else { @ties[@kinds[id].rank].places }
+  if @at_most(id) == 0 { none } else { @tie_of(id).places }
 }
 
 // Every id, best rank first.

@@ -43,6 +43,9 @@ pub fn Room.obstacle(self, id: Size) -> Bound? {
 
 pub fn Room.fits(self, id: Size) -> Bool { @obstacle(id) is none }
 
+// How many copies of a row aren't in the answer.
+pub fn Room.spare_copies(self, id: Size) -> Size { @left[@pool(id, :copies)] }
+
 // The row has to fit.
 pub fn Room.add(edit self, id: Size) {
   for bound in Bound.all { @left[@pool(id, bound)] -= 1 }

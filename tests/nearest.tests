@@ -1,0 +1,143 @@
+import random
+import ties { Misplaced, Missing, Places, Query, Reason, Report, Surplus }
+import ./model { Row, World }
+
+// Numbers tie if they have the same tens digit.
+fn by_tens(rows: [Int]) -> Query<Int> { Query.of(rows).order_by(n => n / 10) }
+
+test "a better row that a tie crowded out is missing, and the tie's last row is surplus" {
+  report = by_tens([10, 20, 21, 22]).limit(3).check([22, 21, 20])
+  expect not report.is_legal and report.nearest == [10, 22, 21]
+  expect report.missing == [Missing { row: 10, nearest_at: 0, is_required: true }]
+  expect report.surplus == [Surplus { row: 20, returned_at: 2, reason: :tie_is_full }]
+  expect report.misplaced.is_empty()
+}
+
+test "only the row that jumped ahead is misplaced" {
+  report = by_tens([10, 20, 30, 31]).check([30, 10, 20, 31])
+  places = Places { start: 2, end: 4 }
+  expect report.nearest == [10, 20, 30, 31]
+  expect report.misplaced == [Misplaced { row: 30, returned_at: 0, nearest_at: 2, places }]
+}
+
+test "a replacement takes the place of the row that it replaces" {
+  report = by_tens([10, 11, 12, 13]).limit(3).check([13, 99, 12])
+  expect report.nearest == [13, 10, 12]
+  expect report.missing == [Missing { row: 10, nearest_at: 1, is_required: false }]
+}
+
+test "each surplus row says why" {
+  query = by_tens([10, 20, 21, 23, 30, 32, 40]).cap_per_group(1, n => (n / 10, n % 2))
+  report = query.offset(1).limit(3).check([10, 20, 20, 21, 23, 30, 40, 99])
+  expect report.surplus.map(it => (it.row, it.reason)) == [
+    (10, :before_offset),
+    (20, :extra_copy),
+    (23, :over_cap),
+    (40, :past_limit),
+    (99, :not_qualifying),
+  ]
+}
+
+test "no legal answer is nearer, in any small world" {
+  set_time_limit(120s)
+  candidates = model.all_lists(model.small_rows, 3)
+  for world in model.small_worlds() {
+    (query, legal) = (world.query(), world.legal_answers())
+    for returned in candidates { check_report(world, legal, returned, query.check(returned)) }
+  }
+}
+
+test "no legal answer is nearer, in larger worlds" (seed: u32) {
+  var rng = random.new(seed)
+  for _ in 0..20 {
+    world = model.random_world(edit rng)
+    (query, legal) = (world.query(), world.legal_answers())
+    var shuffled = world.rows + world.rows.first_items(2)
+    rng.shuffle(edit shuffled)
+    damaged = world.damage(legal[rng.below(legal.size)], edit rng)
+    for returned in [shuffled, damaged] {
+      check_report(world, legal, returned, query.check(returned))
+    }
+  }
+}
+
+fn check_report(world: World, legal: [List<Row>], returned: [Row], report: Report<Row>) {
+  marks = (report.missing.size + report.surplus.size, report.misplaced.size)
+  expect report.is_legal == legal.has(copy returned)
+  expect report.is_legal == (marks == (0, 0))
+  expect legal.has(report.nearest)
+  expect legal.map(answer => distance(returned, answer)).min() == marks
+
+  // The marks are on the rows that they name, and what's left is the same on both sides.
+  expect report.missing.all(it => report.nearest[it.nearest_at] == it.row)
+  expect report.surplus.all(it => returned[it.returned_at] == it.row)
+  expect report.misplaced.all(it => report.nearest[it.nearest_at] == it.row)
+  expect report.misplaced.all(it => returned[it.returned_at] == it.row)
+  taken_out = report.surplus.map(it => it.returned_at) + report.misplaced.map(it => it.returned_at)
+  put_in = report.missing.map(it => it.nearest_at) + report.misplaced.map(it => it.nearest_at)
+  expect without(returned, taken_out) == without(report.nearest, put_in)
+
+  for it in report.misplaced {
+    for at in 0..=world.rows.size {
+      expect (it.places.start <= at < it.places.end)
+        == legal.any(answer => answer.get(at) == it.row)
+    }
+  }
+
+  for it in report.missing {
+    owed = (legal.map(answer => copies(answer, it.row)).min() else 0) - copies(returned, it.row)
+    expect report.missing.count(other => other.row == it.row and other.is_required) == max(owed, 0)
+  }
+
+  for it in report.surplus { expect is_true_reason(world, returned, report.nearest, it) }
+}
+
+// The number of missing and surplus rows, and then of misplaced ones.
+fn distance(returned: [Row], answer: [Row]) -> (Int, Int) {
+  shared = Set.of(answer).keys().sum(row => min(copies(answer, row), copies(returned, row)))
+  (answer.size + returned.size - 2 * shared, shared - longest_common_subsequence(returned, answer))
+}
+
+fn longest_common_subsequence(left: [Row], right: [Row]) -> Int {
+  var above = List.filled(right.size + 1, 0)
+  for row in left {
+    var line: List<Int> = [0]
+    for at, other in right {
+      line.push(if row == other { above[at] + 1 } else { max(line[at], above[at + 1]) })
+    }
+
+    above = line
+  }
+
+  above[right.size]
+}
+
+fn is_true_reason(world: World, returned: [Row], nearest: [Row], surplus: Surplus<Row>) -> Bool {
+  row = surplus.row
+  better = surviving(world, other => other.score > row.score)
+  no_worse = surviving(world, other => other.score >= row.score)
+  match surplus.reason {
+    :not_qualifying => not world.rows.has(row)
+    :extra_copy => 0 < copies(world.rows, row) < copies(returned, row)
+    :over_cap => world.cap is some(cap)
+      and world.rows.count(other => other.team == row.team and other.score > row.score)
+          + nearest.count(other => other.team == row.team and other.score == row.score)
+        >= cap
+    :before_offset => no_worse <= world.offset
+    :past_limit => world.limit is some(limit) and (limit == 0 or better >= world.offset + limit)
+    :tie_is_full => nearest.any(other => other.score == row.score)
+  }
+}
+
+// How many of the rows that pass a test survive the cap, if they all go first.
+fn surviving(world: World, passes: fn(Row) -> Bool) -> Int {
+  teams = world.rows.filter(passes).group_by(row => row.team)
+  teams.values().sum(team => min(team.size, world.cap else team.size))
+}
+
+fn copies(rows: [Row], row: Row) -> Int { rows.count(other => other == row) }
+
+fn without(rows: [Row], positions: [Size]) -> List<Row> {
+  expect Set.of(positions).size == positions.size
+  List.filled_by(rows.size, at => at).filter(at => not positions.has(at)).map(at => rows[at])
+}
