@@ -116,6 +116,11 @@ pub fn Query.accepts(self, returned: [Row]) -> Bool {
   verdict.is_legal(@entries(), @cut, answer)
 }
 
+// Fails with the report unless the returned rows are legal. A test that calls it prints the report.
+pub fn Query.verify(self, returned: [Row]) fails Report<Row> {
+  if not @accepts(returned) { fail @check(returned) }
+}
+
 // Gives the verdict, the nearest legal answer, and how the returned rows differ from it.
 pub fn Query.check(self, returned: [Row]) -> Report<Row> {
   plan = @layout()

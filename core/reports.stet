@@ -1,5 +1,6 @@
 // The result of a check, in terms of the caller's own rows. All positions count from 0.
 
+import unicode
 import ./layout { Layout, Places }
 import ./nearest { Reason, Repair }
 
@@ -7,10 +8,11 @@ import ./nearest { Reason, Repair }
 // misplaced ones. If the returned rows are legal, it's the same as them and nothing is marked.
 pub data Report<Row> {
   is_legal: Bool,
-  nearest: List<Row>,
   missing: List<Missing<Row>>,
   surplus: List<Surplus<Row>>,
   misplaced: List<Misplaced<Row>>,
+  // This comes last so that a failed test, which prints the fields in order, shows the marks first.
+  nearest: List<Row>,
 }
 
 // A row of the nearest answer that wasn't returned. Unless it's required, a row that ties with it
@@ -49,11 +51,70 @@ pub fn build<Row: Copy + Owned>(
     Surplus { row: returned[reject.at], returned_at: reject.at, reason: reject.reason }
   })
 
-  Report {
-    is_legal,
-    nearest: repair.answer.map(pick => distinct[pick.id]),
-    missing,
-    surplus,
-    misplaced,
+  nearest_rows = repair.answer.map(pick => distinct[pick.id])
+  Report { is_legal, missing, surplus, misplaced, nearest: nearest_rows }
+}
+
+pub Report<Row: Shown> is Shown {
+  fn text(self) -> Text { @describe(row => "{row}") }
+}
+
+// How many unmarked rows are shown on each side of a marked one.
+const context = 2
+
+// The verdict, and for illegal rows, the nearest answer with its marks and then the surplus rows.
+// Long runs of unmarked rows are left out.
+pub fn Report.describe(self, show: fn(Row) -> Text) -> Text {
+  if @is_legal { return "legal" }
+
+  var marks = Map<Size, Mark>()
+  for it in @missing { marks[it.nearest_at] = missing_mark(it.is_required) }
+  for it in @misplaced {
+    marks[it.nearest_at] = misplaced_mark(it.returned_at, it.places)
   }
+
+  var lines = List<List<Text>>(), is_skipping = false
+  for at, row in @nearest {
+    is_shown = any near in max(at - context, 0)..=at + context { marks.has(near) }
+    if marks.get(at) is some(mark) {
+      lines.push([mark.sign, "{at}", show(row), mark.note])
+    } else if is_shown {
+      lines.push(["", "{at}", show(row)])
+    } else if not is_skipping {
+      lines.push(["", "", "..."])
+    }
+
+    is_skipping = not is_shown
+  }
+
+  for it in @surplus {
+    note = "surplus: returned at {it.returned_at}, but {it.reason.explanation}"
+    lines.push(["-", "", show(it.row), note])
+  }
+
+  counts = "{@missing.size} missing, {@surplus.size} surplus, {@misplaced.size} misplaced"
+  listing = unicode.format_table(lines, [:left, :right])
+  "illegal: {counts}. The nearest legal answer:\n{listing.trim_end()}"
+}
+
+data Mark { sign: Text, note: Text }
+
+fn missing_mark(is_required: Bool) -> Mark {
+  why = if is_required {
+    "every legal answer has it"
+  } else {
+    "a row that ties with it would also do"
+  }
+
+  Mark { sign: "+", note: "missing: {why}" }
+}
+
+fn misplaced_mark(returned_at: Size, places: Places) -> Mark {
+  choice = if places.size() > 1 {
+    ", and may stand at {places.start} to {places.end - 1}"
+  } else {
+    ""
+  }
+
+  Mark { sign: "~", note: "misplaced: returned out of order at {returned_at}{choice}" }
 }

@@ -1,0 +1,54 @@
+import ties { Query, Report }
+
+fn by_tens(rows: [Int]) -> Query<Int> { Query.of(rows).order_by(n => n / 10) }
+
+test "legal rows need no listing" { expect "{by_tens([10, 11]).check([11, 10])}" == "legal" }
+
+test "the listing marks each difference, and says why" {
+  report = by_tens([10, 20, 21, 30, 31, 40, 41, 50]).limit(6).check([31, 21, 20, 30, 50])
+  expect "{report}" == """
+    illegal: 2 missing, 1 surplus, 1 misplaced. The nearest legal answer:
+    +  0  10  missing: every legal answer has it
+       1  21
+       2  20
+       3  30
+    ~  4  31  misplaced: returned out of order at 0, and may stand at 3 to 4
+    +  5  40  missing: a row that ties with it would also do
+    -     50  surplus: returned at 4, but it's past the limit
+    """
+}
+
+test "a misplaced row with no ties has just one place" {
+  expect "{by_tens([10, 20, 30]).check([30, 10, 20])}" == """
+    illegal: 0 missing, 0 surplus, 1 misplaced. The nearest legal answer:
+       0  10
+       1  20
+    ~  2  30  misplaced: returned out of order at 0
+    """
+}
+
+test "long runs of unmarked rows are left out" {
+  rows = List.filled_by(1000, n => n)
+  report = Query.of(rows).order_by(n => n).check(rows.filter(n => n != 500))
+  expect report.describe(n => "#{n}") == """
+    illegal: 1 missing, 0 surplus, 0 misplaced. The nearest legal answer:
+            ...
+       498  #498
+       499  #499
+    +  500  #500  missing: every legal answer has it
+       501  #501
+       502  #502
+            ...
+    """
+}
+
+test "a row's text can't break the listing" {
+  report = Query<Text>.of(["a\nb"]).check([])
+  expect "{report}".lines().size == 2
+}
+
+test "verify fails with the report, and only for illegal rows" {
+  query = by_tens([10, 11, 20]).limit(2)
+  query.verify([11, 10])
+  expect query.verify([11, 20]) fails Report { is_legal: false, nearest: [11, 10], .. }
+}
