@@ -10,6 +10,17 @@ pub data Places { start: Size, end: Size } where start <= end
 
 pub fn Places.size(self) -> Size { @end - @start }
 
+// Names the first and the last place, as in "3 to 5", or the only one.
+pub Places is Shown {
+  fn text(self) -> Text {
+    match @size() {
+      0 => "no place"
+      1 => "{@start}"
+      else => "{@start} to {@end - 1}"
+    }
+  }
+}
+
 // A distinct row. `cell` is a position in the Layout's `cells`.
 pub data Kind { copies: Size, cell: Size, rank: Size }
 

@@ -110,11 +110,6 @@ fn missing_mark(is_required: Bool) -> Mark {
 }
 
 fn misplaced_mark(returned_at: Size, places: Places) -> Mark {
-  choice = if places.size() > 1 {
-    ", and may stand at {places.start} to {places.end - 1}"
-  } else {
-    ""
-  }
-
+  choice = if places.size() > 1 { ", and may stand at {places}" } else { "" }
   Mark { sign: "~", note: "misplaced: returned out of order at {returned_at}{choice}" }
 }
