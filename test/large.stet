@@ -1,0 +1,36 @@
+// Checks a million rows in each of the shapes that could make a check slow.
+import random
+import ties { Query }
+
+const size = 1_000_000
+
+fn main() {
+  rows = List.filled_by(size, n => n)
+  all_tied = Query.of(rows)
+  no_ties = Query.of(rows).order_by(n => n)
+  capped = Query.of(rows).order_by(n => n / 1000).cap_per_group(size / 20, n => n % 10).offset(500)
+  copies = Query.of(rows.map(n => n % 2)).order_by(n => n)
+
+  var shuffled = copy rows, rng = random.new(1)
+  rng.shuffle(edit shuffled)
+
+  check("one tie, shuffled", all_tied, shuffled, (0, 0, 0))
+  check("one tie, twice the limit", all_tied.limit(size / 2), shuffled, (0, size / 2, 0))
+  check("no ties, reversed", no_ties, rows.reversed(), (0, 0, size - 1))
+  check("no ties, nothing returned", no_ties, [], (size, 0, 0))
+  check("the cap and the offset ignored", capped, rows, (0, size / 2 + 500, 0))
+  check("two rows, alternating", copies, rows.map(n => n % 2), (0, 0, size / 2 - 1))
+}
+
+// `expected` counts the missing, surplus and misplaced rows.
+fn check(name: Str, query: Query<Int>, returned: [Int], expected: (Int, Int, Int)) {
+  start = Clock.monotonic()
+  report = query.check(returned)
+  lines = "{report}".lines().size
+  Console.print("{name}: a report of {lines} lines in {Clock.monotonic() - start}")
+
+  marks = (report.missing.size, report.surplus.size, report.misplaced.size)
+  if marks != expected { panic("expected the marks {expected}, but got {marks}") }
+  if report.is_legal != (expected == (0, 0, 0)) { panic("the verdict disagrees with the marks") }
+  query.verify(report.nearest)
+}
