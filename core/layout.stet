@@ -54,7 +54,7 @@ pub fn Layout.new(distinct: [Entry], rows: [Entry], cut: Cut) -> Layout {
   }
 
   var tie_sizes = List.filled(tie_count, Size(0))
-  for row in verdict.find_survivors(rows, cut.cap) {
+  for row in verdict.apply_cap(verdict.sort_by_rank(rows), cut.cap) {
     cells[kinds[row.id].cell].quota += 1
     tie_sizes[row.cell.rank] += 1
   }
