@@ -1,6 +1,6 @@
 // Decides whether an answer is legal. The caller's rows, sort keys and groups are numbers by now.
 
-part proofs/counting, proofs/necessary
+part proofs/counting, proofs/necessary, proofs/sufficient
 
 // The rows of one group that tie. A lower rank sorts earlier, and rows of equal rank tie.
 pub data Cell { rank: Size, group: Size }
@@ -21,13 +21,17 @@ pub data Cut { cap: Count = unlimited, offset: Count = 0, limit: Count = unlimit
 // Reordering the ties never changes the rank at each place, or how many rows of each cell survive
 // the cap. So any one ordering tells us both, and an answer only has to agree with them.
 pub fn is_legal(rows: [Entry], cut: Cut, answer: [Entry]) -> Bool {
-  // An answer that some ordering of the ties gives is never rejected.
-  claim if is_obtainable(rows, cut, answer) { result }
+  // Every answer that some ordering of the ties gives is accepted, and no other is.
+  claim result == is_obtainable(rows, cut, answer)
 
   ordering = sort_by_rank(rows)
   survivors = apply_cap(ordering, cut.cap)
   (start, end) = cut.window(survivors.size)
   proof obtainable_agrees(rows, cut, answer, ordering)
+  proof if agrees(rows, cut, answer, survivors) {
+    agreeing_is_obtainable(rows, cut, answer, ordering)
+  }
+
   answer.map(row => row.cell.rank) == survivors[start..end].map(row => row.cell.rank)
     and fits_in(answer, rows)
     and fits_in(answer.map(row => row.cell), survivors.map(row => row.cell))

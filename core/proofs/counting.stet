@@ -56,3 +56,84 @@ proof fn sorted_ranks_are_equal(a: [Entry], b: [Entry]) {
 
   permutation_sorted(ranks(a), ranks(b), (x, y) => x < y)
 }
+
+proof fn up_to_by_cells(rows: [Entry], group: Int, rank: Int) {
+  claim up_to(rows, group, rank)
+    == cells(rows).count(cell => cell.group == group and cell.rank <= rank)
+}
+
+proof fn within_counts<T: Exact>(part: [T], whole: [T], item: T) {
+  require is_within(part, whole)
+  claim part.count_of(item) <= whole.count_of(item)
+
+  count_of_identical(part, item)
+}
+
+proof fn without_counts<T: Exact>(items: [T], at: Int, item: T) {
+  require 0 <= at < items.size
+  claim items.without(at).count_of(item) == items.count_of(item) - Int(identical(items[at], item))
+}
+
+// Taking the same item out of both lists leaves one within the other.
+proof fn within_without<T: Exact>(part: [T], whole: [T], at: Int) {
+  require is_within(part, whole), part.size > 0, 0 <= at < whole.size
+  require identical(whole[at], part[part.size - 1])
+  claim is_within(part[..part.size - 1], whole.without(at))
+
+  front = part[..part.size - 1]
+  prove every item in front { front.count_of(item) <= whole.without(at).count_of(item) } by {
+    within_counts(part, whole, item)
+    without_counts(whole, at, item)
+  }
+}
+
+proof fn cancel_middle<T: Exact>(front: [T], middle: [T], back: [T], rest: [T]) {
+  require is_permutation(middle + rest, front + middle + back)
+  claim is_permutation(rest, front + back)
+}
+
+// What's left of `whole` after each item of `part` is taken out once.
+spec fn minus<T: Exact>(whole: [T], part: [T]) -> [T] {
+  decreases part.size
+
+  if part.size == 0 { return whole }
+  at = whole.find_where(item => identical(item, part[part.size - 1])) else return whole
+  minus(whole.without(at), part[..part.size - 1])
+}
+
+proof fn minus_counts<T: Exact>(whole: [T], part: [T], item: T) {
+  require is_within(part, whole)
+  decreases part.size
+  claim minus(whole, part).count_of(item) == whole.count_of(item) - part.count_of(item)
+
+  if part.size > 0 {
+    last = part[part.size - 1]
+    within_counts(part, whole, last)
+    count_of_identical(whole, last)
+    if whole.find_where(other => identical(other, last)) is some(at) {
+      within_without(part, whole, at)
+      without_counts(whole, at, item)
+      minus_counts(whole.without(at), part[..part.size - 1], item)
+    }
+  }
+}
+
+proof fn minus_completes<T: Exact>(whole: [T], part: [T]) {
+  require is_within(part, whole)
+  claim is_permutation(part + minus(whole, part), whole)
+
+  joined = part + minus(whole, part)
+  prove every item in joined + whole { joined.count_of(item) == whole.count_of(item) } by {
+    minus_counts(whole, part, item)
+  }
+}
+
+proof fn minus_cell_counts(whole: [Entry], part: [Entry], cell: Cell) {
+  require is_within(part, whole)
+  claim cells(minus(whole, part)).count_of(cell)
+    == cells(whole).count_of(cell) - cells(part).count_of(cell)
+
+  minus_completes(whole, part)
+  permutation_map(part + minus(whole, part), whole, row => row.cell)
+  permutation_count_of(cells(part + minus(whole, part)), cells(whole), cell)
+}
