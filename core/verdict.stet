@@ -1,6 +1,6 @@
 // Decides whether an answer is legal. The caller's rows, sort keys and groups are numbers by now.
 
-part proofs/counting, proofs/necessary, proofs/sufficient
+part proofs/counting, proofs/necessary, proofs/sufficient, proofs/harms
 
 // The rows of one group that tie. A lower rank sorts earlier, and rows of equal rank tie.
 pub data Cell { rank: Size, group: Size }
