@@ -52,7 +52,6 @@ pub fn apply_cap(ordering: [Entry], cap: Count) -> List<Entry> {
 
   var survivors = List<Entry>(), seen = Map<Size, Int>()
   for at, row in ordering {
-    invariant survivors == capped(ordering[..at], cap)
     invariant every group: Size { (seen.get(group) else 0) == in_group(ordering[..at], group) }
 
     if (seen.get(row.cell.group) else 0) < cap { survivors.push(row) }

@@ -25,7 +25,6 @@ proof fn capped_up_to(ordering: [Entry], cap: Int, group: Int, rank: Int) {
   if ordering.last() is some(last) {
     front = ordering[..ordering.size - 1]
     capped_up_to(front, cap, group, rank)
-    prove if last.cell.rank <= rank { up_to(front, group, rank) == in_group(front, group) }
   }
 }
 
@@ -62,31 +61,6 @@ proof fn up_to_by_cells(rows: [Entry], group: Int, rank: Int) {
     == cells(rows).count(cell => cell.group == group and cell.rank <= rank)
 }
 
-proof fn within_counts<T: Exact>(part: [T], whole: [T], item: T) {
-  require is_within(part, whole)
-  claim part.count_of(item) <= whole.count_of(item)
-
-  count_of_identical(part, item)
-}
-
-proof fn without_counts<T: Exact>(items: [T], at: Int, item: T) {
-  require 0 <= at < items.size
-  claim items.without(at).count_of(item) == items.count_of(item) - Int(identical(items[at], item))
-}
-
-// Taking the same item out of both lists leaves one within the other.
-proof fn within_without<T: Exact>(part: [T], whole: [T], at: Int) {
-  require is_within(part, whole), part.size > 0, 0 <= at < whole.size
-  require identical(whole[at], part[part.size - 1])
-  claim is_within(part[..part.size - 1], whole.without(at))
-
-  front = part[..part.size - 1]
-  prove every item in front { front.count_of(item) <= whole.without(at).count_of(item) } by {
-    within_counts(part, whole, item)
-    without_counts(whole, at, item)
-  }
-}
-
 proof fn cancel_middle<T: Exact>(front: [T], middle: [T], back: [T], rest: [T]) {
   require is_permutation(middle + rest, front + middle + back)
   claim is_permutation(rest, front + back)
@@ -108,11 +82,7 @@ proof fn minus_counts<T: Exact>(whole: [T], part: [T], item: T) {
 
   if part.size > 0 {
     last = part[part.size - 1]
-    within_counts(part, whole, last)
-    count_of_identical(whole, last)
     if whole.find_where(other => identical(other, last)) is some(at) {
-      within_without(part, whole, at)
-      without_counts(whole, at, item)
       minus_counts(whole.without(at), part[..part.size - 1], item)
     }
   }
@@ -134,6 +104,4 @@ proof fn minus_cell_counts(whole: [Entry], part: [Entry], cell: Cell) {
     == cells(whole).count_of(cell) - cells(part).count_of(cell)
 
   minus_completes(whole, part)
-  permutation_map(part + minus(whole, part), whole, row => row.cell)
-  permutation_count_of(cells(part + minus(whole, part)), cells(whole), cell)
 }

@@ -17,12 +17,9 @@ pub proof fn better_rows_are_returned(rows: [Entry], cut: Cut, answer: [Entry], 
       answer.count_of(row) == rows.count_of(row)
     }
   } by {
-    prove up_to(ordering, row.cell.group, row.cell.rank)
-      == up_to(rows, row.cell.group, row.cell.rank)
     every_copy_survives(ordering, cut.cap, row)
     capped_is_by_rank(ordering, cut.cap)
     every_copy_is_in_the_window(capped(ordering, cut.cap), cut, row)
-    permutation_count_of(ordering, rows, row)
   }
 }
 
@@ -43,10 +40,7 @@ pub proof fn duplicates_count(rows: [Entry], cut: Cut, answer: [Entry], row: Ent
           or answer.count_of(row) == rows.count_of(row))
     }
   } by {
-    window_is_within(capped(ordering, cut.cap), cut, row)
     capped_is_within(ordering, cut.cap, row)
-    permutation_count_of(ordering, rows, row)
-    permutation_size(ordering, rows)
     if cut.cap >= rows.size { all_survive(ordering, cut.cap) }
   }
 }
@@ -81,9 +75,6 @@ proof fn every_copy_survives(ordering: [Entry], cap: Int, row: Entry) {
   if ordering.last() is some(last) {
     front = ordering[..ordering.size - 1]
     every_copy_survives(front, cap, row)
-    prove if last == row {
-      up_to(front, row.cell.group, row.cell.rank) == in_group(front, row.cell.group)
-    }
   }
 }
 
@@ -92,9 +83,4 @@ proof fn every_copy_is_in_the_window(rows: [Entry], cut: Cut, row: Entry) {
   require any worse in windowed(rows, cut) { worse.cell.rank > row.cell.rank }
   require cut.offset == 0 or any better in windowed(rows, cut) { better.cell.rank < row.cell.rank }
   claim windowed(rows, cut).count_of(row) == rows.count_of(row)
-
-  start = min(cut.offset, rows.size)
-  end = min(cut.offset + cut.limit, rows.size)
-  prove not rows[..start].has(row) and not rows[end..].has(row)
-  prove rows == rows[..start] + rows[start..end] + rows[end..]
 }

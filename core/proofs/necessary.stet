@@ -33,16 +33,13 @@ proof fn ordering_agrees(rows: [Entry], cut: Cut, ordering: [Entry], sample: [En
   prove survivors.size == others.size
   prove ranks(answer) == ranks(windowed(others, cut))
   prove every row in answer { answer.count_of(row) <= rows.count_of(row) } by {
-    window_is_within(survivors, cut, row)
     capped_is_within(ordering, cut.cap, row)
-    permutation_count_of(ordering, rows, row)
   }
 
   prove every cell in cells(answer) {
     cells(answer).count_of(cell) <= cells(others).count_of(cell)
   } by {
     window_cells_are_within(survivors, cut, cell)
-    permutation_count_of(cells(survivors), cells(others), cell)
   }
 }
 
@@ -57,8 +54,6 @@ proof fn survivors_are_alike(a: [Entry], b: [Entry], cap: Int) {
   } by {
     surviving_cell_count(a, cap, cell)
     surviving_cell_count(b, cap, cell)
-    prove up_to(a, cell.group, cell.rank) == up_to(b, cell.group, cell.rank)
-    prove up_to(a, cell.group, cell.rank - 1) == up_to(b, cell.group, cell.rank - 1)
   }
 
   capped_is_by_rank(a, cap)
@@ -76,10 +71,6 @@ proof fn surviving_cell_count(ordering: [Entry], cap: Int, cell: Cell) {
   cell_count(capped(ordering, cap), cell)
   capped_up_to(ordering, cap, cell.group, cell.rank)
   capped_up_to(ordering, cap, cell.group, cell.rank - 1)
-}
-
-proof fn window_is_within(rows: [Entry], cut: Cut, row: Entry) {
-  claim windowed(rows, cut).count_of(row) <= rows.count_of(row)
 }
 
 proof fn window_cells_are_within(rows: [Entry], cut: Cut, cell: Cell) {

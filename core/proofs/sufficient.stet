@@ -22,19 +22,14 @@ proof fn agreeing_is_obtainable(rows: [Entry], cut: Cut, answer: [Entry], sample
   capped_is_by_rank(sample, cut.cap)
   swap_companions(rows, answer, survivors, companions(rows, answer, survivors), others)
   splice_has_the_ranks(survivors, cut, answer, others)
-  reorder_selection(rows, survivors, answer + others, chosen)
 
-  ordering = inserted_all(chosen, minus(rows, chosen))
   the_rest_are_dropped(rows, sample, cut.cap, chosen)
-  is_a_witness(rows, cut, answer, ordering)
-}
 
-proof fn is_a_witness(rows: [Entry], cut: Cut, answer: [Entry], ordering: [Entry]) {
-  require rows.size <= 1 << 48
-  require is_ordering(ordering, rows), answer == windowed(capped(ordering, cut.cap), cut)
-  claim is_obtainable(rows, cut, answer)
+  // This is the ordering that gives the answer.
+  ordering = inserted_all(chosen, minus(rows, chosen))
 
-  permutation_size(ordering, rows)
+  // It's all of the rows in order, and the cap and the window leave just the answer.
+  prove is_ordering(ordering, rows) and answer == windowed(capped(ordering, cut.cap), cut)
 }
 
 // `chosen` could be the survivors, in some order: it has some of the rows, with the same cells.
@@ -45,13 +40,6 @@ spec fn is_selection(chosen: [Entry], rows: [Entry], survivors: [Entry]) -> Bool
 proof fn reorder_selection(rows: [Entry], survivors: [Entry], a: [Entry], b: [Entry]) {
   require is_selection(a, rows, survivors), is_permutation(b, a)
   claim is_selection(b, rows, survivors)
-
-  permutation_map(b, a, row => row.cell)
-  permutation_transitive(cells(b), cells(a), cells(survivors))
-  prove every row in b { b.count_of(row) <= rows.count_of(row) } by {
-    permutation_count_of(b, a, row)
-    within_counts(a, rows, row)
-  }
 }
 
 proof fn swap_companions(
@@ -79,12 +67,10 @@ proof fn survivors_are_within(rows: [Entry], sample: [Entry], cap: Int) {
   require is_ordering(sample, rows), cap >= 0
   claim is_within(cells(capped(sample, cap)), cells(rows))
 
-  permutation_map(sample, rows, row => row.cell)
   prove every cell in cells(capped(sample, cap)) {
     cells(capped(sample, cap)).count_of(cell) <= cells(rows).count_of(cell)
   } by {
     capped_cells_are_within(sample, cap, cell)
-    permutation_count_of(cells(sample), cells(rows), cell)
   }
 }
 
@@ -99,11 +85,9 @@ proof fn companions_fill_cells(rows: [Entry], answer: [Entry], survivors: [Entry
 
   wanted = minus(cells(survivors), cells(answer))
   pool = minus(rows, answer)
-  unfold companions(rows, answer, survivors)
   prove every cell in wanted { wanted.count_of(cell) <= cells(pool).count_of(cell) } by {
     minus_counts(cells(survivors), cells(answer), cell)
     minus_cell_counts(rows, answer, cell)
-    within_counts(cells(survivors), cells(rows), cell)
   }
 
   picked_has_the_cells(wanted, pool)
@@ -113,7 +97,6 @@ proof fn companions_fill_cells(rows: [Entry], answer: [Entry], survivors: [Entry
     minus_counts(rows, answer, row)
   }
 
-  minus_completes(cells(survivors), cells(answer))
   prove cells(chosen) == cells(answer) + wanted
 }
 
@@ -129,7 +112,6 @@ proof fn picked_is_within(wanted: [Cell], pool: [Entry], row: Entry) {
 
   if wanted.last() is some(last) and pool.find_where(other => other.cell == last) is some(at) {
     picked_is_within(wanted[..wanted.size - 1], pool.without(at), row)
-    without_counts(pool, at, row)
   }
 }
 
@@ -139,11 +121,7 @@ proof fn picked_has_the_cells(wanted: [Cell], pool: [Entry]) {
 
   if wanted.last() is some(last) {
     front = wanted[..wanted.size - 1]
-    within_counts(wanted, cells(pool), last)
-    count_of_positive(cells(pool), last)
     if pool.find_where(row => row.cell == last) is some(at) {
-      prove cells(pool.without(at)) == cells(pool).without(at)
-      within_without(wanted, cells(pool), at)
       picked_has_the_cells(front, pool.without(at))
     }
   }
@@ -175,18 +153,6 @@ proof fn splice_has_the_ranks(survivors: [Entry], cut: Cut, answer: [Entry], oth
   prove ranks(outside) == ranks(survivors[..start]) + ranks(survivors[end..])
   cancel_middle(ranks(survivors[..start]), ranks(answer), ranks(survivors[end..]), ranks(others))
   sorted_ranks_are_equal(others, outside)
-  prove others.size == outside.size and answer.size == end - start
-  prove chosen.size == survivors.size
-  prove every at in 0..chosen.size { chosen[at].cell.rank == survivors[at].cell.rank } by {
-    prove if at < start { ranks(others)[at] == ranks(outside)[at] }
-    prove if start <= at < end {
-      ranks(answer)[at - start] == ranks(survivors[start..end])[at - start]
-    }
-
-    prove if end <= at {
-      ranks(others)[at - answer.size] == ranks(outside)[at - answer.size]
-    }
-  }
 }
 
 // Inserting the rows that the cap drops.
@@ -200,13 +166,11 @@ proof fn the_rest_are_dropped(rows: [Entry], sample: [Entry], cap: Int, chosen: 
   rest = minus(rows, chosen)
   inserted_all_is_ordering(chosen, rest)
   minus_completes(rows, chosen)
-  permutation_transitive(inserted_all(chosen, rest), chosen + rest, rows)
 
   prove every row in rest { up_to(chosen, row.cell.group, row.cell.rank) >= cap } by {
     count_of_positive(cells(rest), row.cell)
     minus_cell_counts(rows, chosen, row.cell)
     cell_count(rows, row.cell)
-    cell_count(chosen, row.cell)
     selection_up_to(rows, sample, cap, chosen, row.cell.group, row.cell.rank)
     selection_up_to(rows, sample, cap, chosen, row.cell.group, row.cell.rank - 1)
   }
@@ -233,7 +197,6 @@ proof fn selection_up_to(
 
   capped_up_to(sample, cap, group, rank)
   up_to_by_cells(chosen, group, rank)
-  up_to_by_cells(capped(sample, cap), group, rank)
 }
 
 proof fn all_survive(rows: [Entry], cap: Int) {
@@ -243,7 +206,6 @@ proof fn all_survive(rows: [Entry], cap: Int) {
   if rows.last() is some(last) {
     front = rows[..rows.size - 1]
     all_survive(front, cap)
-    prove up_to(front, last.cell.group, last.cell.rank) == in_group(front, last.cell.group)
   }
 }
 
@@ -291,9 +253,6 @@ proof fn inserted_is_dropped(rows: [Entry], row: Entry, cap: Int) {
     front = rows[..rows.size - 1]
     inserted_is_dropped(front, row, cap)
     inserted_in_group(front, row, last.cell.group)
-    prove up_to(front, row.cell.group, row.cell.rank) <= in_group(front, row.cell.group)
-  } else {
-    prove up_to(rows, row.cell.group, row.cell.rank) <= in_group(rows, row.cell.group)
   }
 }
 
@@ -305,8 +264,6 @@ proof fn inserted_all_are_dropped(rows: [Entry], more: [Entry], cap: Int) {
     front = more[..more.size - 1]
     inserted_all_are_dropped(rows, front, cap)
     inserted_all_is_ordering(rows, front)
-    prove up_to(inserted_all(rows, front), last.cell.group, last.cell.rank)
-      == up_to(rows + front, last.cell.group, last.cell.rank)
     inserted_is_dropped(inserted_all(rows, front), last, cap)
   }
 }
