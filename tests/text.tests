@@ -1,4 +1,4 @@
-import ties { Query, Report }
+import ties { NotANumber, Places, Query, Report }
 
 fn by_tens(rows: [Int]) -> Query<Int> { Query.of(rows).order_by(n => n / 10) }
 
@@ -51,4 +51,11 @@ test "verify fails with the report, and only for illegal rows" {
   query = by_tens([10, 11, 20]).limit(2)
   query.verify([11, 10])
   expect query.verify([11, 20]) fails Report { is_legal: false, nearest: [11, 10], .. }
+}
+
+test "places and failures print in words" {
+  expect "{Places { start: 2, end: 2 }}" == "no place"
+  expect "{Places { start: 2, end: 3 }}" == "2"
+  expect "{Places { start: 2, end: 5 }}" == "2 to 4"
+  expect "{NotANumber { at: 3 }}" == "the sort key of qualifying row 3 isn't a number"
 }
