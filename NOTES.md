@@ -13,3 +13,12 @@
 5. A row is called required only if every legal answer has it, and optional only if some do and some don't. It can stand at each place that's given for it, and nowhere else.
 6. The nearest answer is legal, and no legal answer is nearer.
 7. The marks are the whole difference between what was returned and the nearest answer, so a legal answer gets none.
+
+## Other rules
+- If several legal answers are equally near, the report gives one of them, and the same one each time.
+- A misplaced row can have the same position in both answers, when it's the rows around it that it's out of order with.
+- Rows whose group is none are one group, as in SQL.
+- A cap or a limit of 0, or an offset past the end, makes the empty answer the only legal one.
+- A negative cap, offset or limit is the caller's mistake, and panics. So does a second cap, since the answer would depend on which came first. A second offset or limit replaces the first.
+- Float keys tie only if they're equal, with no tolerance. 0.0 and -0.0 tie.
+- A printed report shows two unmarked rows on each side of a mark, and "..." for the others. Surplus rows come last.
