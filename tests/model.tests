@@ -1,31 +1,110 @@
 // A slow model, written from the spec's words: try every ordering of the ties, and collect the
 // answers. It shares no code with the package.
 import random
-import ties { Query }
+import ties { Direction, Nulls, Query }
 
-// `label` tells apart rows that have the same score and team.
-pub data Row { score: Int, team: Int, label: Int }
+// `label` tells apart rows that are otherwise the same.
+pub data Row { score: Int, team: Int, label: Int, age: Int? = none }
 
-// The rows are sorted by score, highest first, and the cap is for each team.
-pub data World { rows: List<Row>, cap: Size?, offset: Size, limit: Size? }
+pub type Column = score | team | label | age
+
+fn Row.get(self, column: Column) -> Int? {
+  match column {
+    :score => @score
+    :team => @team
+    :label => @label
+    :age => @age
+  }
+}
+
+pub data SortKey { column: Column, direction: Direction, nulls: Nulls }
+
+const highest_score = SortKey { column: :score, direction: :descending, nulls: :last }
+
+// A query as a whole. The cap is for the rows that are the same in the column `group`.
+pub data World {
+  rows: List<Row>,
+  keys: List<SortKey> = [highest_score],
+  cap: Size?,
+  group: Column = :team,
+  offset: Size,
+  limit: Size?,
+}
 
 pub const stranger = Row { score: 1, team: 0, label: 99 }
 
-pub fn World.query(self) -> Query<Row> {
-  var query = Query.of(@rows).order_by(row => row.score, :descending).offset(@offset)
-  if @cap is some(cap) { query = query.cap_per_group(cap, row => row.team) }
-  if @limit is some(limit) { query = query.limit(limit) }
+// The first key on which two rows differ decides between them.
+pub fn World.is_before(self, a: Row, b: Row) -> Bool {
+  key = @keys.first_where(key => a.get(key.column) != b.get(key.column)) else return false
+  left = a.get(key.column) else return key.nulls == :first
+  right = b.get(key.column) else return key.nulls == :last
+  (left < right) == (key.direction == :ascending)
+}
+
+pub fn World.is_tied(self, a: Row, b: Row) -> Bool { not @is_before(a, b) and not @is_before(b, a) }
+
+pub fn World.group_of(self, row: Row) -> Int? { row.get(@group) }
+
+// The rows in sorted order. Those that tie stay in the order given.
+pub fn World.sorted(self, rows: [Row]) -> List<Row> {
+  var ordering = copy rows
+  ordering.sort_with((a, b) => @is_before(a, b))
+  ordering
+}
+
+type Call = order_by(SortKey) | cap(Size) | offset(Size) | limit(Size)
+
+pub fn World.query(self) -> Query<Row> { @query_by(@calls().join([])) }
+
+// The same query, from calls in any order, with some offsets and limits that later ones replace.
+pub fn World.scrambled_query(self, edit rng: random.Rng) -> Query<Row> {
+  var queues = @calls()
+  for edit queue in queues {
+    for _ in 0..rng.below(3) {
+      if queue.first() is some(:offset(_)) { queue.insert(0, :offset(rng.below(8))) }
+      if queue.first() is some(:limit(_)) { queue.insert(0, :limit(rng.below(8))) }
+    }
+  }
+
+  var turns = List.filled_by(queues.size, at => List.filled(queues[at].size, at)).join([])
+  rng.shuffle(edit turns)
+  @query_by(turns.map(at => queues[at].remove(0)))
+}
+
+// The calls of each kind. Only their order within a kind should matter.
+fn World.calls(self) -> List<List<Call>> {
+  var queues: List<List<Call>> = [@keys.map(key => Call.order_by(key)), [:offset(@offset)]]
+  if @cap is some(cap) { queues.push([:cap(cap)]) }
+  if @limit is some(limit) { queues.push([:limit(limit)]) }
+  queues
+}
+
+fn World.query_by(self, calls: [Call]) -> Query<Row> {
+  var query = Query.of(@rows)
+  for call in calls {
+    query = match call {
+      :order_by(key) => if key.column == :age {
+        query.order_by_optional(row => row.age, key.nulls, key.direction)
+      } else {
+        query.order_by(row => row.get(key.column) else panic("only an age is none"), key.direction)
+      }
+      :cap(cap) => query.cap_per_group(cap, row => @group_of(row))
+      :offset(offset) => query.offset(offset)
+      :limit(limit) => query.limit(limit)
+    }
+  }
+
   query
 }
 
 pub fn World.legal_answers(self) -> List<List<Row>> {
-  Set.of(sorted_orderings(@rows).map(ordering => @run(ordering))).keys()
+  Set.of(@orderings(@rows).map(ordering => @run(ordering))).keys()
 }
 
 fn World.run(self, ordering: [Row]) -> List<Row> {
   var kept = List<Row>()
   for row in ordering {
-    if @cap is some(cap) and kept.count(other => other.team == row.team) == cap { continue }
+    if @cap == kept.count(other => @group_of(other) == @group_of(row)) { continue }
     kept.push(row)
   }
 
@@ -38,15 +117,15 @@ fn World.run(self, ordering: [Row]) -> List<Row> {
   answer
 }
 
-fn sorted_orderings(rows: [Row]) -> List<List<Row>> {
+fn World.orderings(self, rows: [Row]) -> List<List<Row>> {
   if rows.is_empty() { return [[]] }
 
   var orderings = List<List<Row>>()
   for at, first in rows {
-    if rows.any(row => row.score > first.score) or rows[..at].has(first) { continue }
+    if rows.any(row => @is_before(row, first)) or rows[..at].has(first) { continue }
     var rest = copy rows
     _ = rest.remove(at)
-    for ordering in sorted_orderings(rest) { orderings.push([first].list() + ordering) }
+    for ordering in @orderings(rest) { orderings.push([first].list() + ordering) }
   }
 
   orderings
@@ -89,15 +168,38 @@ pub fn small_worlds() -> List<World> {
   worlds
 }
 
-// A world of up to nine rows, with few enough values that ties and duplicates are common.
-pub fn random_world(edit rng: random.Rng) -> World {
-  rows = List.filled_by(rng.below(10), _ => {
+// Worlds with few enough values that ties and duplicates are common. Half have up to nine rows and
+// go by score. The others have any keys and any group, and up to six rows, since all may tie.
+pub fn random_worlds(edit rng: random.Rng) -> List<World> {
+  var worlds = List<World>()
+  for _ in 0..20 {
+    worlds.push(random_world(rng.below(10), edit rng))
+    worlds.push(random_world(rng.below(7), edit rng).with_any_keys(edit rng))
+  }
+
+  worlds
+}
+
+fn random_world(size: Size, edit rng: random.Rng) -> World {
+  rows = List.filled_by(size, _ => {
     Row { score: rng.below(4), team: rng.below(3), label: rng.below(2) }
   })
 
   cap = if rng.below(3) == 0 { none } else { some(Size(1 + rng.below(3))) }
   limit = if rng.below(3) == 0 { none } else { some(Size(rng.below(8))) }
   World { rows, cap, offset: rng.below(2) * rng.below(4), limit }
+}
+
+fn World.with_any_keys(self, edit rng: random.Rng) -> World {
+  rows =
+    @rows.map(row => Row { ..row, age: if rng.below(2) == 0 { none } else { rng.below(3) - 1 } })
+  keys = List.filled_by(rng.below(4), _ => SortKey {
+    column: Column.all[rng.below(4)],
+    direction: Direction.all[rng.below(2)],
+    nulls: Nulls.all[rng.below(2)],
+  })
+
+  World { ..self, rows, keys, group: Column.all[rng.below(4)] }
 }
 
 // What a faulty database might return: a legal answer, with up to five slips in it.

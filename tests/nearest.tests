@@ -49,9 +49,8 @@ test "no legal answer is nearer, in any small world" {
 
 test "no legal answer is nearer, in larger worlds" (seed: u32) {
   var rng = random.new(seed)
-  for _ in 0..20 {
-    world = model.random_world(edit rng)
-    (query, legal) = (world.query(), world.legal_answers())
+  for world in model.random_worlds(edit rng) {
+    (query, legal) = (world.scrambled_query(edit rng), world.legal_answers())
     var shuffled = world.rows + world.rows.first_items(2)
     rng.shuffle(edit shuffled)
     damaged = world.damage(legal[rng.below(legal.size)], edit rng)
@@ -114,25 +113,26 @@ fn longest_common_subsequence(left: [Row], right: [Row]) -> Int {
 
 fn is_true_reason(world: World, returned: [Row], nearest: [Row], surplus: Surplus<Row>) -> Bool {
   row = surplus.row
-  better = surviving(world, other => other.score > row.score)
-  no_worse = surviving(world, other => other.score >= row.score)
+  better = surviving(world, other => world.is_before(other, row))
+  no_worse = surviving(world, other => not world.is_before(row, other))
+  group = world.group_of(row)
   match surplus.reason {
     :not_qualifying => not world.rows.has(row)
     :extra_copy => 0 < copies(world.rows, row) < copies(returned, row)
     :over_cap => world.cap is some(cap)
-      and world.rows.count(other => other.team == row.team and other.score > row.score)
-          + nearest.count(other => other.team == row.team and other.score == row.score)
+      and world.rows.count(other => world.group_of(other) == group and world.is_before(other, row))
+          + nearest.count(other => world.group_of(other) == group and world.is_tied(other, row))
         >= cap
     :before_offset => no_worse <= world.offset
     :past_limit => world.limit is some(limit) and (limit == 0 or better >= world.offset + limit)
-    :tie_is_full => nearest.any(other => other.score == row.score)
+    :tie_is_full => nearest.any(other => world.is_tied(other, row))
   }
 }
 
 // How many of the rows that pass a test survive the cap, if they all go first.
 fn surviving(world: World, passes: fn(Row) -> Bool) -> Int {
-  teams = world.rows.filter(passes).group_by(row => row.team)
-  teams.values().sum(team => min(team.size, world.cap else team.size))
+  groups = world.rows.filter(passes).group_by(row => world.group_of(row))
+  groups.values().sum(group => min(group.size, world.cap else group.size))
 }
 
 fn copies(rows: [Row], row: Row) -> Int { rows.count(other => other == row) }

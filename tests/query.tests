@@ -50,6 +50,19 @@ test "the cap comes before the offset and the limit, whichever is given first" {
   expect not query.accepts([bob])
 }
 
+test "a sort key keeps the cap, the offset and the limit that were given before it" {
+  cut = everyone().cap_per_group(1, player => player.team).offset(1).limit(1)
+  expect cut.order_by(player => player.score, :descending).accepts([cy])
+  expect not cut.order_by(player => player.score, :descending).accepts([bob])
+  expect cut.order_by_optional(player => player.age, :last).accepts([ann])
+}
+
+test "a second offset or limit replaces the first, whether it's larger or smaller" {
+  first = each(0, 1, 3)
+  expect by_score().limit(first).limit(2).accepts([ann, bob])
+  expect by_score().offset(first).offset(2).accepts([bob, dee])
+}
+
 test "rows with no group are a group of their own" {
   query = by_score().cap_per_group(1, player => player.age)
   expect query.accepts([ann, bob, cy])
@@ -90,4 +103,17 @@ test "a second cap doesn't silently replace the first" {
   expect tasks.isolated(() => {
     everyone().cap_per_group(1, p => p.team).cap_per_group(2, p => p.age).accepts([])
   }) fails tasks.StopReport { .. }
+}
+
+test "a negative cap, offset or limit panics, and 0 doesn't" {
+  sim.allow_panics(3)
+  count = each(0, -1, Int.min_value())
+  expect panics(() => everyone().cap_per_group(count, p => p.team)) == (count < 0)
+  expect panics(() => everyone().offset(count)) == (count < 0)
+  expect panics(() => everyone().limit(count)) == (count < 0)
+}
+
+fn panics(build: fn() -> Query<Player>) -> Bool {
+  _ = tasks.isolated(build) catch tasks.StopReport(_) { return true }
+  false
 }

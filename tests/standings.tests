@@ -1,6 +1,6 @@
 import random
 import ties { Places, Query, Standing }
-import ./model { World }
+import ./model { Row, World }
 
 test "the rows above a tie at the limit are required, and those in it are optional" {
   query = Query<Text>.of(["ccc", "bb", "a", "BB"]).order_by(word => word.size).limit(2)
@@ -26,18 +26,20 @@ test "a row is required if its tie's other rows share one capped group" {
 }
 
 test "the standings sum up the model's answers in every small world" {
-  for world in model.small_worlds() { check_standings(world) }
+  for world in model.small_worlds() { check_standings(world, world.query()) }
 }
 
 test "the standings sum up the model's answers in larger worlds" (seed: u32) {
   var rng = random.new(seed)
-  for _ in 0..20 { check_standings(model.random_world(edit rng)) }
+  for world in model.random_worlds(edit rng) {
+    check_standings(world, world.scrambled_query(edit rng))
+  }
 }
 
-fn check_standings(world: World) {
+fn check_standings(world: World, query: Query<Row>) {
   legal = world.legal_answers()
-  standings = world.query().standings()
-  expect standings.map(it => it.row) == Set.of(world.rows).keys().sorted_by(row => -row.score)
+  standings = query.standings()
+  expect standings.map(it => it.row) == world.sorted(Set.of(world.rows).keys())
 
   for standing in standings {
     row = standing.row

@@ -13,9 +13,8 @@ test "in every small world, exactly the model's answers are accepted" {
 
 test "in larger worlds, a damaged answer is accepted only if the model gives it" (seed: u32) {
   var rng = random.new(seed)
-  for _ in 0..20 {
-    world = model.random_world(edit rng)
-    query = world.query()
+  for world in model.random_worlds(edit rng) {
+    query = world.scrambled_query(edit rng)
     legal = world.legal_answers()
     for answer in legal.first_items(10) + legal.last_items(10) {
       expect query.accepts(answer)
