@@ -101,7 +101,8 @@ pub fn World.legal_answers(self) -> List<List<Row>> {
   Set.of(@orderings(@rows).map(ordering => @run(ordering))).keys()
 }
 
-fn World.run(self, ordering: [Row]) -> List<Row> {
+// The answer that one ordering gives.
+pub fn World.run(self, ordering: [Row]) -> List<Row> {
   var kept = List<Row>()
   for row in ordering {
     if @cap == kept.count(other => @group_of(other) == @group_of(row)) { continue }
@@ -190,7 +191,7 @@ fn random_world(size: Size, edit rng: random.Rng) -> World {
   World { rows, cap, offset: rng.below(2) * rng.below(4), limit }
 }
 
-fn World.with_any_keys(self, edit rng: random.Rng) -> World {
+pub fn World.with_any_keys(self, edit rng: random.Rng) -> World {
   rows =
     @rows.map(row => Row { ..row, age: if rng.below(2) == 0 { none } else { rng.below(3) - 1 } })
   keys = List.filled_by(rng.below(4), _ => SortKey {

@@ -1,5 +1,6 @@
 import random
 import ties { Misplaced, Missing, Places, Query, Reason, Report, Surplus }
+import ./counting_model { Limits }
 import ./model { Row, World }
 
 // Numbers tie if they have the same tens digit.
@@ -55,26 +56,43 @@ test "no legal answer is nearer, in larger worlds" (seed: u32) {
     rng.shuffle(edit shuffled)
     damaged = world.damage(legal[rng.below(legal.size)], edit rng)
     for returned in [shuffled, damaged] {
-      check_report(world, legal, returned, query.check(returned))
+      report = query.check(returned)
+      check_report(world, legal, returned, report)
+      expect Limits(world).least_distance(returned) == count_marks(report)
     }
   }
 }
 
-fn check_report(world: World, legal: [List<Row>], returned: [Row], report: Report<Row>) {
-  marks = (report.missing.size + report.surplus.size, report.misplaced.size)
-  expect report.is_legal == legal.has(copy returned)
-  expect report.is_legal == (marks == (0, 0))
-  expect legal.has(report.nearest)
-  expect legal.map(answer => distance(returned, answer)).min() == marks
+test "no legal answer is nearer, among hundreds of rows" (seed: u32) {
+  set_time_limit(120s)
+  var rng = random.new(seed)
+  world = counting_model.large_world(edit rng)
+  (query, limits) = (world.scrambled_query(edit rng), Limits(world))
+  var shuffled = world.rows + world.rows.first_items(rng.below(20))
+  rng.shuffle(edit shuffled)
 
-  // The marks are on the rows that they name, and what's left is the same on both sides.
-  expect report.missing.all(it => report.nearest[it.nearest_at] == it.row)
-  expect report.surplus.all(it => returned[it.returned_at] == it.row)
-  expect report.misplaced.all(it => report.nearest[it.nearest_at] == it.row)
-  expect report.misplaced.all(it => returned[it.returned_at] == it.row)
-  taken_out = report.surplus.map(it => it.returned_at) + report.misplaced.map(it => it.returned_at)
-  put_in = report.missing.map(it => it.nearest_at) + report.misplaced.map(it => it.nearest_at)
-  expect without(returned, taken_out) == without(report.nearest, put_in)
+  var ordering = copy world.rows
+  rng.shuffle(edit ordering)
+  ordering = world.sorted(ordering)
+  legal = world.run(ordering)
+  expect query.accepts(legal)
+
+  var damaged = copy legal
+  for _ in 0..=rng.below(20) { damaged = world.damage(damaged, edit rng) }
+  split = rng.below(ordering.size)
+  for returned in [legal, damaged, shuffled, ordering[split..] + ordering[..split]] {
+    report = query.check(returned)
+    expect count_marks(report) == limits.least_distance(returned)
+    expect limits.least_distance(report.nearest) == (0, 0)
+    check_marks(world, returned, report)
+  }
+}
+
+fn check_report(world: World, legal: [List<Row>], returned: [Row], report: Report<Row>) {
+  expect report.is_legal == legal.has(copy returned)
+  expect legal.has(report.nearest)
+  expect legal.map(answer => distance(returned, answer)).min() == count_marks(report)
+  check_marks(world, returned, report)
 
   for it in report.misplaced {
     for at in 0..=world.rows.size {
@@ -87,6 +105,23 @@ fn check_report(world: World, legal: [List<Row>], returned: [Row], report: Repor
     owed = (legal.map(answer => copies(answer, it.row)).min() else 0) - copies(returned, it.row)
     expect report.missing.count(other => other.row == it.row and other.is_required) == max(owed, 0)
   }
+}
+
+fn count_marks(report: Report<Row>) -> (Int, Int) {
+  (report.missing.size + report.surplus.size, report.misplaced.size)
+}
+
+fn check_marks(world: World, returned: [Row], report: Report<Row>) {
+  expect report.is_legal == (count_marks(report) == (0, 0))
+
+  // The marks are on the rows that they name, and what's left is the same on both sides.
+  expect report.missing.all(it => report.nearest[it.nearest_at] == it.row)
+  expect report.surplus.all(it => returned[it.returned_at] == it.row)
+  expect report.misplaced.all(it => report.nearest[it.nearest_at] == it.row)
+  expect report.misplaced.all(it => returned[it.returned_at] == it.row)
+  taken_out = report.surplus.map(it => it.returned_at) + report.misplaced.map(it => it.returned_at)
+  put_in = report.missing.map(it => it.nearest_at) + report.misplaced.map(it => it.nearest_at)
+  expect without(returned, taken_out) == without(report.nearest, put_in)
 
   for it in report.surplus { expect is_true_reason(world, returned, report.nearest, it) }
 }
