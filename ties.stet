@@ -50,9 +50,21 @@ pub type Query<Row: Key + Copy + Owned> {
   qualifying: List<Size>,
   cut: Cut,
 }
+  claim is_numbering(@distinct, @ids)
+  claim @ranks.size == @distinct.size
+  claim if @groups is some(groups) { groups.size == @distinct.size }
+  claim every id in @qualifying { id < @distinct.size }
+  claim every id in 0..@distinct.size { @qualifying.has(id) }
 
 // Starts a query that returns all of these rows. They all tie until it's given a sort key.
 pub fn Query.of(rows: [Row]) -> Query<Row> {
+  claim result.rows() == rows
+  claim every a in rows {
+    every b in rows { not result.is_before(a, b) }
+  }
+
+  claim result.groups is none and result.cut == Cut {}
+
   (qualifying, ids) = number(rows)
   ranks = List.filled(ids.size, Size(0))
   Query { distinct: ids.keys(), ids, ranks, groups: none, qualifying, cut: Cut {} }
@@ -64,6 +76,23 @@ pub fn Query.order_by<Row: Key + Copy + Owned, K: Ordered>(
   key: fn(Row) -> K,
   direction: Direction = :ascending,
 ) -> Query<Row> fails NotANumber {
+  spec query = old self
+
+  claim fails == any row in query.rows() { key(row) != key(row) }
+  claim if succeeds { identical(result, Query { ..query, ranks: result.ranks }) }
+  claim if succeeds {
+    every a in query.rows() {
+      every b in query.rows() {
+        result.is_before(a, b)
+          == if query.is_tied(a, b) {
+            if direction == :ascending { key(a) < key(b) } else { key(a) > key(b) }
+          } else {
+            query.is_before(a, b)
+          }
+      }
+    }
+  }
+
   @order_by_optional(row => some(key(row)), :last, direction)
 }
 
@@ -75,6 +104,23 @@ pub fn Query.order_by_optional<Row: Key + Copy + Owned, K: Ordered>(
   nulls: Nulls,
   direction: Direction = :ascending,
 ) -> Query<Row> fails NotANumber {
+  spec query = old self
+
+  claim fails == any row in query.rows() { key(row) != key(row) }
+  claim if succeeds { identical(result, Query { ..query, ranks: result.ranks }) }
+  claim if succeeds {
+    every a in query.rows() {
+      every b in query.rows() {
+        result.is_before(a, b)
+          == if query.is_tied(a, b) {
+            ranking.comes_first(key(a), key(b), direction, nulls)
+          } else {
+            query.is_before(a, b)
+          }
+      }
+    }
+  }
+
   keys = @distinct.map(key)
 
   // Only a NaN differs from itself.
@@ -89,6 +135,13 @@ pub fn Query.cap_per_group<Row: Key + Copy + Owned, Group: Key + Copy>(
   cap: Count,
   group: fn(Row) -> Group,
 ) -> Query<Row> {
+  spec query = old self
+
+  claim identical(result, Query { ..query, groups: result.groups, cut: Cut { ..query.cut, cap } })
+  claim every a in query.rows() {
+    every b in query.rows() { result.is_same_group(a, b) == (group(a) == group(b)) }
+  }
+
   if @groups is not none { panic("a query can have only one cap") }
 
   (groups, _) = number(@distinct.map(group))
@@ -97,11 +150,15 @@ pub fn Query.cap_per_group<Row: Key + Copy + Owned, Group: Key + Copy>(
 
 // Skips this many rows. It replaces any earlier offset.
 pub fn Query.offset(take self, offset: Count) -> Query<Row> {
+  claim identical(result, Query { ..old self, cut: Cut { ..old @cut, offset } })
+
   Query { ..self, cut: Cut { ..@cut, offset } }
 }
 
 // Returns at most this many rows. It replaces any earlier limit.
 pub fn Query.limit(take self, limit: Count) -> Query<Row> {
+  claim identical(result, Query { ..old self, cut: Cut { ..old @cut, limit } })
+
   Query { ..self, cut: Cut { ..@cut, limit } }
 }
 
@@ -159,11 +216,47 @@ fn Query.entry(self, id: Size) -> Entry {
 
 // Numbers the distinct values from 0. Returns the number of each item, and a map to look them up.
 fn number<T: Key + Copy>(values: [T]) -> (List<Size>, Map<T, Size>) {
+  spec numbered = result.0
+  spec lookup = result.1
+
+  claim is_numbering(lookup.keys(), lookup)
+  claim numbered.size == values.size
+  claim every at, value in values { lookup.get(value) == numbered[at] }
+  claim every n in 0..lookup.size { numbered.has(n) }
+
   var numbers = List<Size>(), known = Map<T, Size>()
-  for value in values {
+  for at, value in values {
+    invariant is_numbering(known.keys(), known)
+    invariant numbers.size == at
+    invariant every earlier in 0..at { known.get(values[earlier]) == numbers[earlier] }
+    invariant every n in 0..known.size { numbers.has(n) }
+
     next = known.size
     numbers.push(known.get_or_insert(value, next))
   }
 
   (numbers, known)
+}
+
+// What a query says about the caller's own rows. These definitions are only for claims.
+
+// The qualifying rows, as they were given.
+pub spec fn Query.rows(self) -> [Row] { @qualifying.map(id => @distinct[id]) }
+
+pub spec fn Query.is_before(self, a: Row, b: Row) -> Bool { @rank_of(a) < @rank_of(b) }
+pub spec fn Query.is_tied(self, a: Row, b: Row) -> Bool { @rank_of(a) == @rank_of(b) }
+pub spec fn Query.is_same_group(self, a: Row, b: Row) -> Bool { @group_of(a) == @group_of(b) }
+
+spec fn Query.rank_of(self, row: Row) -> Size {
+  if @ids.get(row) is some(id) { @ranks[id] } else { 0 }
+}
+
+spec fn Query.group_of(self, row: Row) -> Size {
+  if @ids.get(row) is some(id) and @groups is some(groups) { groups[id] } else { 0 }
+}
+
+// `numbers` has the position of each of these values, and nothing else.
+spec fn is_numbering<T: Key + Copy>(values: [T], numbers: Map<T, Size>) -> Bool {
+  (every at, value in values { numbers.get(value) == at })
+    and every value, at in numbers { at < values.size and values[at] == value }
 }
