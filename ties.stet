@@ -3,6 +3,8 @@
 
 pub module
 
+part core/proofs/numbering
+
 import ./core/layout { Layout }
 import ./core/nearest
 import ./core/ranking
@@ -164,8 +166,14 @@ pub fn Query.limit(take self, limit: Count) -> Query<Row> {
 
 // Whether some ordering of the ties gives exactly these rows, in this order.
 pub fn Query.accepts(self, returned: [Row]) -> Bool {
+  claim result == @is_obtainable(returned)
+
+  proof numbering_keeps_legality(self, returned)
   var answer = List<Entry>()
-  for row in returned {
+  for at, row in returned {
+    invariant answer == @numbered(returned[..at])
+    invariant every earlier in returned[..at] { @ids.has(earlier) }
+
     id = @ids.get(row) else return false
     answer.push(@entry(id))
   }
@@ -175,6 +183,8 @@ pub fn Query.accepts(self, returned: [Row]) -> Bool {
 
 // Fails with the report unless the returned rows are legal. A test that calls it prints the report.
 pub fn Query.verify(self, returned: [Row]) fails Report<Row> {
+  claim succeeds == @is_obtainable(returned)
+
   if not @accepts(returned) { fail @check(returned) }
 }
 
@@ -207,7 +217,11 @@ fn Query.layout(self) -> Layout {
   Layout(List.filled_by(@distinct.size, id => @entry(id)), @entries(), @cut)
 }
 
-fn Query.entries(self) -> List<Entry> { @qualifying.map(id => @entry(id)) }
+fn Query.entries(self) -> List<Entry> {
+  claim result == @numbered(@rows())
+
+  @qualifying.map(id => @entry(id))
+}
 
 fn Query.entry(self, id: Size) -> Entry {
   group = if @groups is some(groups) { groups[id] } else { 0 }
@@ -239,6 +253,31 @@ fn number<T: Key + Copy>(values: [T]) -> (List<Size>, Map<T, Size>) {
 }
 
 // What a query says about the caller's own rows. These definitions are only for claims.
+
+// Some ordering of the ties gives this answer.
+pub spec fn Query.is_obtainable(self, answer: [Row]) -> Bool {
+  any ordering: List<Row> { @is_ordering(ordering) and answer == @answer_for(ordering) }
+}
+
+// `ordering` has just the qualifying rows, duplicates included, and none comes before a better one.
+pub spec fn Query.is_ordering(self, ordering: [Row]) -> Bool {
+  is_permutation(ordering, @rows()) and every later in 0..ordering.size {
+    every earlier in 0..later { not @is_before(ordering[later], ordering[earlier]) }
+  }
+}
+
+pub spec fn Query.answer_for(self, ordering: [Row]) -> [Row] {
+  kept = @capped(ordering)
+  kept[min(@cut.offset, kept.size)..min(@cut.offset + @cut.limit, kept.size)]
+}
+
+// The rows that have fewer than the cap of their group before them.
+pub spec fn Query.capped(self, ordering: [Row]) -> [Row] {
+  last = ordering.last() else return []
+  front = ordering[..ordering.size - 1]
+  @capped(front)
+    + if front.count(row => @is_same_group(row, last)) < @cut.cap { [last] } else { [] }
+}
 
 // The qualifying rows, as they were given.
 pub spec fn Query.rows(self) -> [Row] { @qualifying.map(id => @distinct[id]) }
