@@ -282,6 +282,9 @@ pub spec fn Query.capped(self, ordering: [Row]) -> [Row] {
 // The qualifying rows, as they were given.
 pub spec fn Query.rows(self) -> [Row] { @qualifying.map(id => @distinct[id]) }
 
+// The cap, the offset and the limit.
+pub spec fn Query.counts(self) -> (Int, Int, Int) { (@cut.cap, @cut.offset, @cut.limit) }
+
 pub spec fn Query.is_before(self, a: Row, b: Row) -> Bool { @rank_of(a) < @rank_of(b) }
 pub spec fn Query.is_tied(self, a: Row, b: Row) -> Bool { @rank_of(a) == @rank_of(b) }
 pub spec fn Query.is_same_group(self, a: Row, b: Row) -> Bool { @group_of(a) == @group_of(b) }
