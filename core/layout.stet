@@ -3,6 +3,9 @@
 // Each tie fills the same places in all of them. It may fill those in any order, with any of its
 // rows, so long as no row is used more often than it appears and no cell goes over its quota.
 
+part proofs/layout
+
+import ./shape { Shape, better_than, of_rank, used }
 import ./verdict { Cell, Cut, Entry }
 
 // The places in the answer from `start` up to, but not including, `end`. The first place is 0.
@@ -34,13 +37,36 @@ pub data Tie { survivors: Size, places: Places, is_before_offset: Bool }
 pub type Layout {
   pub readonly kinds: List<Kind>,  // by id
   pub readonly cells: List<CellCount>,
-  pub readonly ties: List<Tie>,  // by rank
+  pub readonly ties: List<Tie>,                  // by rank
+  pub readonly entries: ProofOnly<List<Entry>>,  // by id
+  pub readonly shape: ProofOnly<Shape>,
 }
+  claim @shape.is_valid() and lists_each_row(@entries, @shape.rows)
+  claim are_kinds_of(@kinds, @entries, @cells.size)
+  claim counts_rows(@kinds, @cells, @entries, @shape.rows, @shape.survivors)
+  claim every row in @entries { row.cell.rank < @ties.size }
+  claim every rank, tie in @ties { is_tie_of(tie, rank, @shape) }
 
 // `distinct` has each row once, at the position of its id. `rows` has the duplicates too.
 pub fn Layout.new(distinct: [Entry], rows: [Entry], cut: Cut) -> Layout {
+  proved require lists_each_row(distinct, rows)
+  claim result.entries == distinct and result.shape.describes(rows, cut)
+
   var cell_numbers = Map<Cell, Size>(), kinds = List<Kind>(), tie_count: Size = 0
-  for row in distinct {
+  for at, row in distinct {
+    invariant kinds.size == at
+    invariant every _, number in cell_numbers { number < cell_numbers.size }
+    invariant every a, m in cell_numbers {
+      every b, n in cell_numbers { (a == b) == (m == n) }
+    }
+
+    invariant every id, kind in kinds {
+      kind.copies == 0
+        and kind.rank == distinct[id].cell.rank
+        and kind.rank < tie_count
+        and cell_numbers.get(distinct[id].cell) == kind.cell
+    }
+
     next = cell_numbers.size
     cell = cell_numbers.get_or_insert(row.cell, next)
     kinds.push(Kind { copies: 0, cell, rank: row.cell.rank })
@@ -48,25 +74,55 @@ pub fn Layout.new(distinct: [Entry], rows: [Entry], cut: Cut) -> Layout {
   }
 
   var cells = List.filled(cell_numbers.size, CellCount { size: 0, quota: 0 })
-  for row in rows {
+  for at, row in rows {
+    invariant are_kinds_of(kinds, distinct, cells.size)
+    invariant counts_rows(kinds, cells, distinct, rows[..at], [])
+
     kinds[row.id].copies += 1
     cells[kinds[row.id].cell].size += 1
   }
 
+  ordering = verdict.sort_by_rank(rows)
+  survivors = verdict.apply_cap(ordering, cut.cap)
+  spec common = shape.of(rows, cut, ordering)
+  proof shape.any_ordering_gives_the_shape(rows, cut, ordering)
+  proof verdict.capped_is_by_rank(ordering, cut.cap)
+  prove lists_each_row(distinct, survivors)
+
   var tie_sizes = List.filled(tie_count, Size(0))
-  for row in verdict.apply_cap(verdict.sort_by_rank(rows), cut.cap) {
+  for at, row in survivors {
+    invariant are_kinds_of(kinds, distinct, cells.size)
+    invariant counts_rows(kinds, cells, distinct, rows, survivors[..at])
+    invariant tie_sizes.size == tie_count and tie_sizes.sum() == at
+    invariant every rank, size in tie_sizes { size == of_rank(survivors[..at], rank) }
+
     cells[kinds[row.id].cell].quota += 1
     tie_sizes[row.cell.rank] += 1
   }
 
-  Layout { kinds, cells, ties: place_ties(tie_sizes, cut) }
+  ties = place_ties(tie_sizes, cut, proof_only(common))
+  Layout { kinds, cells, ties, entries: proof_only(distinct), shape: proof_only(common) }
 }
 
 // Lays the ties' survivors end to end, and finds the part of each that's inside the answer.
-fn place_ties(tie_sizes: [Size], cut: Cut) -> List<Tie> {
+fn place_ties(tie_sizes: [Size], cut: Cut, common: ProofOnly<Shape>) -> List<Tie> {
+  proved require verdict.is_by_rank(common.survivors)
+  proved require common.sample == verdict.windowed(common.survivors, cut)
+  proved require tie_sizes.sum() == common.survivors.size
+  proved require every rank, size in tie_sizes { size == of_rank(common.survivors, rank) }
+  claim result.size == tie_sizes.size
+  claim every rank, tie in result { is_tie_of(tie, rank, common) }
+
   (first, last) = cut.window(tie_sizes.sum())
   var ties = List<Tie>(), start: Size = 0
-  for survivors in tie_sizes {
+  for at, survivors in tie_sizes {
+    invariant ties.size == at and start == better_than(common.survivors, at)
+    invariant every rank, tie in ties { is_tie_of(tie, rank, common) }
+
+    proof shape.next_rank(common.survivors, at)
+    proof shape.next_rank(common.sample, at)
+    proof shape.better_in_window(common.survivors, first, last, at)
+    proof shape.better_in_window(common.survivors, first, last, at + 1)
     end = start + survivors
     places = Places { start: start.clamp(first, last) - first, end: end.clamp(first, last) - first }
     ties.push(Tie { survivors, places, is_before_offset: end <= first })

@@ -2,8 +2,8 @@
 
 part of verdict
 
-spec fn ranks(rows: [Entry]) -> [Size] { rows.map(row => row.cell.rank) }
-spec fn cells(rows: [Entry]) -> [Cell] { rows.map(row => row.cell) }
+pub spec fn ranks(rows: [Entry]) -> [Size] { rows.map(row => row.cell.rank) }
+pub spec fn cells(rows: [Entry]) -> [Cell] { rows.map(row => row.cell) }
 
 // How many rows of a group have this rank or a better one.
 spec fn up_to(rows: [Entry], group: Int, rank: Int) -> Int {
@@ -28,11 +28,11 @@ proof fn capped_up_to(ordering: [Entry], cap: Int, group: Int, rank: Int) {
   }
 }
 
-proof fn capped_is_within(ordering: [Entry], cap: Int, row: Entry) {
+pub proof fn capped_is_within(ordering: [Entry], cap: Int, row: Entry) {
   claim capped(ordering, cap).count_of(row) <= ordering.count_of(row)
 }
 
-proof fn capped_is_by_rank(ordering: [Entry], cap: Int) {
+pub proof fn capped_is_by_rank(ordering: [Entry], cap: Int) {
   require is_by_rank(ordering)
   claim is_by_rank(capped(ordering, cap))
   claim every row in capped(ordering, cap) { ordering.has(row) }
@@ -49,7 +49,7 @@ proof fn same_cells_same_ranks(a: [Entry], b: [Entry]) {
   prove cells(b).map(cell => cell.rank) == ranks(b)
 }
 
-proof fn sorted_ranks_are_equal(a: [Entry], b: [Entry]) {
+pub proof fn sorted_ranks_are_equal(a: [Entry], b: [Entry]) {
   require is_by_rank(a), is_by_rank(b), is_permutation(ranks(a), ranks(b))
   claim ranks(a) == ranks(b)
 
@@ -67,7 +67,7 @@ proof fn cancel_middle<T: Exact>(front: [T], middle: [T], back: [T], rest: [T]) 
 }
 
 // What's left of `whole` after each item of `part` is taken out once.
-spec fn minus<T: Exact>(whole: [T], part: [T]) -> [T] {
+pub spec fn minus<T: Exact>(whole: [T], part: [T]) -> [T] {
   decreases part.size
 
   if part.size == 0 { return whole }
@@ -88,7 +88,7 @@ proof fn minus_counts<T: Exact>(whole: [T], part: [T], item: T) {
   }
 }
 
-proof fn minus_completes<T: Exact>(whole: [T], part: [T]) {
+pub proof fn minus_completes<T: Exact>(whole: [T], part: [T]) {
   require is_within(part, whole)
   claim is_permutation(part + minus(whole, part), whole)
 

@@ -3,13 +3,13 @@
 part of verdict
 
 // The three tests.
-spec fn agrees(rows: [Entry], cut: Cut, answer: [Entry], survivors: [Entry]) -> Bool {
+pub spec fn agrees(rows: [Entry], cut: Cut, answer: [Entry], survivors: [Entry]) -> Bool {
   ranks(answer) == ranks(windowed(survivors, cut))
     and is_within(answer, rows)
     and is_within(cells(answer), cells(survivors))
 }
 
-proof fn obtainable_agrees(rows: [Entry], cut: Cut, answer: [Entry], sample: [Entry]) {
+pub proof fn obtainable_agrees(rows: [Entry], cut: Cut, answer: [Entry], sample: [Entry]) {
   require is_ordering(sample, rows)
   claim if is_obtainable(rows, cut, answer) { agrees(rows, cut, answer, capped(sample, cut.cap)) }
 

@@ -7,7 +7,7 @@
 
 part of verdict
 
-proof fn agreeing_is_obtainable(rows: [Entry], cut: Cut, answer: [Entry], sample: [Entry]) {
+pub proof fn agreeing_is_obtainable(rows: [Entry], cut: Cut, answer: [Entry], sample: [Entry]) {
   require rows.size <= 1 << 48
   require is_ordering(sample, rows), agrees(rows, cut, answer, capped(sample, cut.cap))
   claim is_obtainable(rows, cut, answer)
@@ -219,7 +219,7 @@ spec fn inserted(rows: [Entry], row: Entry) -> [Entry] {
   }
 }
 
-spec fn inserted_all(rows: [Entry], more: [Entry]) -> [Entry] {
+pub spec fn inserted_all(rows: [Entry], more: [Entry]) -> [Entry] {
   last = more.last() else return rows
   inserted(inserted_all(rows, more[..more.size - 1]), last)
 }
@@ -231,7 +231,7 @@ proof fn inserted_is_ordering(rows: [Entry], row: Entry) {
   if rows.size > 0 { inserted_is_ordering(rows[..rows.size - 1], row) }
 }
 
-proof fn inserted_all_is_ordering(rows: [Entry], more: [Entry]) {
+pub proof fn inserted_all_is_ordering(rows: [Entry], more: [Entry]) {
   require is_by_rank(rows)
   claim is_ordering(inserted_all(rows, more), rows + more)
 
