@@ -1,6 +1,6 @@
 // This file is only here for its proofs, and the package's users can't import it. It uses the
 // package as a tester would, and says what's legal from the tester's rows and calls alone.
-import ./ties { Count, Direction, Nulls, Query }
+import ./ties { Count, Direction, Nulls, Query, Role }
 
 pub data Player { name: Text, team: Text?, score: Int, age: Int? }
 
@@ -67,6 +67,20 @@ pub fn by_relevance(ids: [u8], scores: [F64; 256]) -> Query<u8> {
   }
 
   Query.of(ids).order_by(id => scores[id], :descending)
+}
+
+// A row is called required just if every legal answer has it, and excluded just if none does.
+pub fn role(query: Query<Player>, at: Size) -> (Player, Role) {
+  claim (result.1 == :required) == every answer: List<Player> {
+    if query.is_obtainable(answer) { answer.has(result.0) }
+  }
+
+  claim (result.1 == :excluded) == every answer: List<Player> {
+    if query.is_obtainable(answer) { not answer.has(result.0) }
+  }
+
+  standing = query.standings()[at]
+  (standing.row, standing.role())
 }
 
 // What the calls ask for.

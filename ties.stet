@@ -3,12 +3,13 @@
 
 pub module
 
-part core/proofs/numbering
+part core/proofs/numbering, core/proofs/naming
 
 import ./core/layout { Layout }
 import ./core/nearest
 import ./core/ranking
 import ./core/reports
+import ./core/shape { Shape }
 import ./core/verdict { Cell, Cut, Entry }
 
 pub type Count = verdict.Count
@@ -203,17 +204,59 @@ pub fn Query.check(self, returned: [Row]) -> Report<Row> {
 
 // The standing of each distinct row, in sorted order. Rows that tie are in the order given.
 pub fn Query.standings(self) -> List<Standing<Row>> {
+  claim every standing in result { @is_true(standing) }
+
+  // Each qualifying row is listed once, and none after a worse one.
+  claim every row in @rows() {
+    any standing in result { standing.row == row }
+  }
+
+  claim every later in 0..result.size {
+    every earlier in 0..later {
+      result[earlier].row != result[later].row
+        and not @is_before(result[later].row, result[earlier].row)
+    }
+  }
+
   plan = @layout()
-  plan.ids_in_order().map(id => Standing {
+  ids = plan.ids_in_order()
+  standings = ids.map(id => @standing(plan, id))
+  prove every at, id in ids {
+    standings[at].row == @distinct[id] and @rank_of(standings[at].row) == plan.kinds[id].rank
+  }
+
+  prove every row in @rows() {
+    any standing in standings { standing.row == row }
+  } by {
+    prove @ids.get(row) is some(id) and ids.has(id)
+  }
+
+  standings
+}
+
+fn Query.standing(self, plan: Layout, id: Size) -> Standing<Row> {
+  claim result.row == @distinct[id]
+  claim if @is_laid_out(plan) { @is_true(result) }
+
+  standing = Standing {
     row: @distinct[id],
     copies: plan.kinds[id].copies,
     at_least: plan.at_least(id),
     at_most: plan.at_most(id),
     places: plan.places(id),
-  })
+  }
+
+  proof if @is_laid_out(plan) {
+    prove plan.entries[id] == @entry_of(standing.row)
+    counted_standing_is_true(self, plan.shape, standing)
+  }
+
+  standing
 }
 
 fn Query.layout(self) -> Layout {
+  claim @is_laid_out(result)
+
   Layout(List.filled_by(@distinct.size, id => @entry(id)), @entries(), @cut)
 }
 
@@ -277,6 +320,32 @@ pub spec fn Query.capped(self, ordering: [Row]) -> [Row] {
   front = ordering[..ordering.size - 1]
   @capped(front)
     + if front.count(row => @is_same_group(row, last)) < @cut.cap { [last] } else { [] }
+}
+
+// All that a standing says is so, and its bounds are exact.
+pub spec fn Query.is_true(self, standing: Standing<Row>) -> Bool {
+  row = standing.row
+  standing.copies == @rows().count_of(row)
+    and standing.copies > 0
+    and (every answer: List<Row> {
+      if @is_obtainable(answer) {
+        standing.at_least <= answer.count_of(row) <= standing.at_most
+      }
+    })
+    and @some_answer_has(row, standing.at_least)
+    and @some_answer_has(row, standing.at_most)
+    and (standing.places is none) == (standing.at_most == 0)
+    and every at: Size {
+      @can_stand_at(row, at) == (standing.places is some(places) and places.has(at))
+    }
+}
+
+pub spec fn Query.some_answer_has(self, row: Row, copies: Int) -> Bool {
+  any answer: List<Row> { @is_obtainable(answer) and answer.count_of(row) == copies }
+}
+
+pub spec fn Query.can_stand_at(self, row: Row, at: Int) -> Bool {
+  any answer: List<Row> { @is_obtainable(answer) and answer.get(at) == row }
 }
 
 // The qualifying rows, as they were given.

@@ -13,6 +13,8 @@ pub data Places { start: Size, end: Size } where start <= end
 
 pub fn Places.size(self) -> Size { @end - @start }
 
+pub spec fn Places.has(self, at: Int) -> Bool { @start <= at < @end }
+
 // Names the first and the last place, as in "3 to 5", or the only one.
 pub Places is Shown {
   fn text(self) -> Text {
@@ -137,6 +139,8 @@ pub fn Layout.tie_of(self, id: Size) -> Tie { @ties[@kinds[id].rank] }
 // The fewest copies of a row that a legal answer has. The worst case for it is that its own cell
 // bears all of the tie's losses, and that the cell's other rows are chosen first.
 pub fn Layout.at_least(self, id: Size) -> Size {
+  claim result == @shape.fewest_copies(@entries[id])
+
   kind = @kinds[id]
   (cell, tie) = (@cells[kind.cell], @tie_of(id))
   lost = tie.survivors - tie.places.size()
@@ -146,6 +150,8 @@ pub fn Layout.at_least(self, id: Size) -> Size {
 
 // The most copies of a row that a legal answer has.
 pub fn Layout.at_most(self, id: Size) -> Size {
+  claim result == @shape.most_copies(@entries[id])
+
   kind = @kinds[id]
   min(kind.copies, min(@cells[kind.cell].quota, @tie_of(id).places.size()))
 }
@@ -157,6 +163,15 @@ pub fn Layout.places(self, id: Size) -> Places? {
 
 // Every id, best rank first.
 pub fn Layout.ids_in_order(self) -> List<Size> {
+  claim result.size == @kinds.size and every id in 0..@kinds.size { result.has(id) }
+  claim every id in result { id < @kinds.size }
+  claim every later in 0..result.size {
+    every earlier in 0..later {
+      result[earlier] != result[later]
+        and @kinds[result[earlier]].rank <= @kinds[result[later]].rank
+    }
+  }
+
   var ids: List<Size> = List.filled_by(@kinds.size, id => id)
   ids.sort_by_int(id => @kinds[id].rank)
   ids

@@ -1,8 +1,9 @@
 // What all the legal answers have in common, as limits on three nested pools of rows. This module
 // is only for claims, and none of it is compiled.
 
-part proofs/pools, proofs/exchange
+part proofs/pools, proofs/exchange, proofs/standings
 
+import ./layout { Places }
 import ./room { Bound }
 import ./verdict { Cut, Entry }
 
@@ -60,6 +61,27 @@ pub spec fn Shape.admits(self, some_rows: [Entry], row: Entry) -> Bool {
 
 pub spec fn Shape.is_legal(self, answer: [Entry]) -> Bool {
   @fits(answer) and verdict.ranks(answer) == verdict.ranks(@sample)
+}
+
+// No legal answer has fewer copies of the row than this, and one has just as many.
+pub spec fn Shape.is_least(self, row: Entry, copies: Int) -> Bool {
+  @some_answer_has(row, copies) and every answer: List<Entry> {
+    if @is_legal(answer) { answer.count_of(row) >= copies }
+  }
+}
+
+pub spec fn Shape.is_greatest(self, row: Entry, copies: Int) -> Bool {
+  @some_answer_has(row, copies) and every answer: List<Entry> {
+    if @is_legal(answer) { answer.count_of(row) <= copies }
+  }
+}
+
+pub spec fn Shape.some_answer_has(self, row: Entry, copies: Int) -> Bool {
+  any answer: List<Entry> { @is_legal(answer) and answer.count_of(row) == copies }
+}
+
+pub spec fn Shape.can_stand_at(self, row: Entry, at: Int) -> Bool {
+  any answer: List<Entry> { @is_legal(answer) and answer.get(at) == row }
 }
 
 // The legal answers are just those of a query.

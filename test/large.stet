@@ -1,6 +1,6 @@
 // Checks a million rows in each of the shapes that could make a check slow.
 import random
-import ties { Query }
+import ties { Query, Role }
 
 const size = 1_000_000
 
@@ -20,6 +20,11 @@ fn main() {
   check("no ties, nothing returned", no_ties, [], (size, 0, 0))
   check("the cap and the offset ignored", capped, rows, (0, size / 2 + 500, 0))
   check("two rows, alternating", copies, rows.map(n => n % 2), (0, 0, size / 2 - 1))
+
+  // The offset skips half of the first tie, and the cap leaves 500 ties.
+  standings = capped.standings()
+  roles = Role.all.map(role => standings.count(standing => standing.role() == role))
+  if roles != [size / 2 - 1000, 1000, size / 2] { panic("the rows have the roles {roles}") }
 }
 
 // `expected` counts the missing, surplus and misplaced rows.

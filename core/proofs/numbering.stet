@@ -122,3 +122,12 @@ proof fn numbering_keeps_the_cap<Row: Key + Copy + Owned>(query: Query<Row>, ord
       == verdict.in_group(query.numbered(front), query.group_of(last))
   }
 }
+
+proof fn ids_are_of_qualifying_rows<Row: Key + Copy + Owned>(query: Query<Row>, row: Row) {
+  claim query.ids.has(row) == query.rows().has(row)
+
+  if query.ids.get(row) is some(id) {
+    prove query.qualifying.has(id)
+    if query.qualifying.find(id) is some(at) { prove query.rows()[at] == row }
+  }
+}
