@@ -1,7 +1,7 @@
 // What all the legal answers have in common, as limits on three nested pools of rows. This module
 // is only for claims, and none of it is compiled.
 
-part proofs/pools, proofs/exchange, proofs/standings
+part proofs/pools, proofs/exchange, proofs/packing, proofs/standings
 
 import ./layout { Places }
 import ./room { Bound }

@@ -58,3 +58,8 @@ pub proof fn better_in_window(rows: [Entry], first: Int, last: Int, rank: Int) {
   better_are_first(rows, rank)
   if first < last { better_in_window(rows, first, last - 1, rank) }
 }
+
+pub proof fn order_is_ignored(a: [Entry], b: [Entry], row: Entry, bound: Bound) {
+  require is_permutation(a, b)
+  claim used(a, row, bound) == used(b, row, bound)
+}
