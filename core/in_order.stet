@@ -5,7 +5,7 @@
 // and each extends the chains of those before it, as in the search for a longest increasing
 // subsequence. It takes O(n log n) time, however large a tie is.
 
-part proofs/latest
+part proofs/latest, proofs/chains, proofs/kept
 
 import ./layout { Layout }
 import ./peaks { Peaks }
@@ -22,18 +22,42 @@ data Chain { length: Size, first: Size, previous: Size? }
 
 // Returns the rows to keep, in the order that they were returned.
 pub fn longest(layout: Layout, returned: [Returned]) -> List<Returned> {
+  proved require is_increasing(returned)
+
+  // They fit and are in order, and no more of the returned rows do.
+  claim can_keep(layout, returned, result)
+  claim every rival: List<Returned> {
+    if can_keep(layout, returned, rival) { rival.size <= result.size }
+  }
+
   var candidates = returned.filter(row => layout.at_most(row.id) > 0)
+  spec unsorted = candidates
+  prove is_increasing(unsorted)
   candidates.sort_by_int(row => layout.kinds[row.id].rank)
+  spec search = Search { layout, candidates }
+  prove search.has_candidates_of(returned)
+  prove search.is_sorted()
 
   // chains[i] ends at candidates[i]. Of the chains of length n + 1, ends[n] is the one that ends
   // earliest in what was returned.
   var chains = List<Chain>(), ends = List<Size>(), latest = Latest(layout)
-  for tie in candidates.chunks_by(row => layout.kinds[row.id].rank) {
-    invariant latest.is_valid()
+  ties = candidates.chunks_by(row => layout.kinds[row.id].rank)
+  prove candidates.map(row => layout.kinds[row.id].rank)
+    == candidates.map(row => layout.entry(row.id).cell.rank)
+  for number, tie in ties {
+    invariant search.has_admitted(latest, chains.size) and search.starts_a_tie(chains.size)
+    invariant ties[number..] == search.ties_from(chains.size)
+    invariant search.are_longest(chains) and search.are_ends(ends, chains, chains.size)
 
     start = chains.size
-    chains.append(extend_chains(candidates, start, tie.size, ends, edit latest))
+    proof first_tie(search, start)
+    spec earlier = chains
+    chains.append(extend_chains(candidates, start, tie.size, ends, edit latest, proof_only(search)))
+    proof extended_chains_are_longest(search, earlier, ends, chains)
     for index in start..chains.size {
+      invariant search.are_ends(ends, chains, index)
+
+      proof a_shorter_chain_ends_earlier(search, chains, ends, index)
       slot = chains[index].length - 1
       if slot == ends.size {
         ends.push(index)
@@ -43,9 +67,34 @@ pub fn longest(layout: Layout, returned: [Returned]) -> List<Returned> {
     }
   }
 
+  prove chains.size == candidates.size
+  prove every rival: List<Returned> {
+    if can_keep(layout, returned, rival) { rival.size <= ends.size }
+  } by {
+    no_rival_is_longer(search, returned, chains, ends, rival)
+  }
+
   var kept = List<Returned>(), space = Room(layout), end = copy ends.last()
   while end is some(last) {
-    for row in candidates[chains[last].first..=last] {
+    invariant space.is_for(layout) and space.held == rows_of(layout, kept)
+    invariant search.are_compatible(kept) and search.all_follow(kept, end)
+    invariant if end is some(next) {
+      next < chains.size and kept.size + chains[next].length == ends.size
+    } else {
+      kept.size == ends.size
+    }
+
+    spec later = kept
+    spec first = chains[last].first
+    prove search.is_a_chain(chains, last)
+    for index, row in candidates[chains[last].first..=last] {
+      invariant space.is_for(layout) and space.held == rows_of(layout, kept)
+      invariant space.held == rows_of(layout, later) + search.packed(first, first + index)
+      invariant search.are_compatible(kept)
+        and search.are_kept_before(kept, first, last, first + index)
+
+      proof other_ties_leave_room(search, later, first, first + index)
+      proof keep_one_more(search, kept, first, last, first + index)
       if not space.fits(row.id) { continue }
       space.add(row.id)
       kept.push(row)
@@ -54,7 +103,9 @@ pub fn longest(layout: Layout, returned: [Returned]) -> List<Returned> {
     end = chains[last].previous
   }
 
+  spec found = kept
   kept.sort_by_int(row => row.at)
+  proof sorted_can_be_kept(search, returned, found, kept)
   kept
 }
 
@@ -66,27 +117,52 @@ fn extend_chains(
   size: Size,
   ends: [Size],
   edit latest: Latest,
+  search: ProofOnly<Search>,
 ) -> List<Chain> {
-  proved require latest.is_valid()
-  claim latest.is_valid()
+  proved require search.candidates == candidates and search.has_admitted(latest, start)
+  proved require search.end_in_order(ends)
+  claim result.size == size and search.has_admitted(latest, start + size)
+  claim every index, chain in result { search.extends(ends, start, start + index, chain) }
 
   tie = candidates[start..start + size]
   lengths_before = tie.map(row => ends.partition_point(end => candidates[end].at < row.at))
+  prove every index, length in lengths_before {
+    length == search.length_before(ends, start + index)
+  } by {
+    ends_before(search, ends, start + index)
+  }
 
   // Item i is the length of the chain whose last stretch runs from tie[i] to the current row.
   var lengths = Peaks(size), chains = List<Chain>()
   for index, row in tie {
-    invariant latest.is_valid()
+    invariant search.has_admitted(latest, start + index)
+    invariant lengths.size() >= size and search.has_lengths(lengths, ends, start, index)
+    invariant chains.size == index
+    invariant every done, chain in chains { search.extends(ends, start, start + done, chain) }
 
+    spec earlier = latest.seen
     lengths.raise_from(index, lengths_before[index] - lengths.last())
 
     // The row lengthens every stretch that doesn't include the one that it pushes out.
     pushed_out = latest.admit(row.id)
+    prove latest.seen == search.rows(0, start + index + 1)
+    prove every first in start..=start + index {
+      search.stretch(first, start + index + 1)
+        == search.stretch(first, start + index)
+          + if pushed_out is some(other) and other >= first { 0 } else { 1 }
+    } by {
+      prove latest.seen[first..] == search.rows(first, start + index + 1)
+      prove earlier[first..] == search.rows(first, start + index)
+    }
+
     lengths.raise_from(if pushed_out is some(other) { other - start + 1 } else { 0 }, 1)
+    prove search.stretch(start + index, start + index) == 0
+    prove search.has_lengths(lengths, ends, start, index + 1)
 
     (length, first) = lengths.peak()
     previous = if lengths_before[first] == 0 { none } else { some(ends[lengths_before[first] - 1]) }
     chains.push(Chain { length, first: start + first, previous })
+    prove search.extends(ends, start, start + index, chains[index])
   }
 
   chains
@@ -191,4 +267,24 @@ fn Latest.push_out_oldest(edit self, id: Size, bound: Bound) -> Size {
       return candidate
     }
   }
+}
+
+// What may be kept. These definitions are only for claims.
+
+// `kept` has some of the returned rows in the same order, and they're sorted and fit in an answer.
+pub spec fn can_keep(layout: Layout, returned: [Returned], kept: [Returned]) -> Bool {
+  is_increasing(kept)
+    and (every row in kept { returned.has(row) })
+    and verdict.is_by_rank(rows_of(layout, kept))
+    and layout.shape.fits(rows_of(layout, kept))
+}
+
+pub spec fn is_increasing(rows: [Returned]) -> Bool {
+  every later in 0..rows.size {
+    every earlier in 0..later { rows[earlier].at < rows[later].at }
+  }
+}
+
+pub spec fn rows_of(layout: Layout, rows: [Returned]) -> [Entry] {
+  rows.map(row => layout.entry(row.id))
 }

@@ -161,6 +161,11 @@ pub fn Layout.places(self, id: Size) -> Places? {
   if @at_most(id) == 0 { none } else { @tie_of(id).places }
 }
 
+// The row that has this id, for claims.
+pub spec fn Layout.entry(self, id: Size) -> Entry {
+  @entries.get(id) else Entry { id, cell: Cell { rank: 0, group: 0 } }
+}
+
 // Every id, best rank first.
 pub fn Layout.ids_in_order(self) -> List<Size> {
   claim result.size == @kinds.size and every id in 0..@kinds.size { result.has(id) }

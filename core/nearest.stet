@@ -32,6 +32,9 @@ pub data Repair { answer: List<Pick>, rejects: List<Reject> }
 pub fn find(layout: Layout, returned: [Size?]) -> Repair {
   var qualifying = List<Returned>()
   for at, found in returned {
+    invariant in_order.is_increasing(qualifying)
+    invariant every row in qualifying { row.at < at and returned[row.at] == row.id }
+
     if found is some(id) { qualifying.push(Returned { at, id }) }
   }
 
