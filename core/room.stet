@@ -67,7 +67,11 @@ pub fn Room.obstacle(self, id: Size) -> Bound? {
 pub fn Room.fits(self, id: Size) -> Bool { @obstacle(id) is none }
 
 // How many copies of a row aren't in the answer.
-pub fn Room.spare_copies(self, id: Size) -> Size { @left[@pool(id, :copies)] }
+pub fn Room.spare_copies(self, id: Size) -> Size {
+  claim result == @shape.most(@entries[id], :copies) - used(@held, @entries[id], :copies)
+
+  @left[@pool(id, :copies)]
+}
 
 // The row has to fit.
 pub fn Room.add(edit self, id: Size) {

@@ -177,7 +177,7 @@ proof fn stretch_counts_for_enough(search: Search, rival: [Returned], first: Int
   )
 }
 
-pub proof fn rows_are_within(layout: Layout, kept: [Returned], returned: [Returned]) {
+proof fn rows_are_within(layout: Layout, kept: [Returned], returned: [Returned]) {
   require is_increasing(kept), every row in kept { returned.has(row) }
   claim verdict.is_within(rows_of(layout, kept), rows_of(layout, returned))
 
@@ -191,7 +191,7 @@ pub proof fn rows_are_within(layout: Layout, kept: [Returned], returned: [Return
   prove rows_of(layout, kept + rest) == rows_of(layout, kept) + rows_of(layout, rest)
 }
 
-proof fn each_is_there_once(rows: [Returned], row: Returned) {
+pub proof fn each_is_there_once(rows: [Returned], row: Returned) {
   require is_increasing(rows)
   claim rows.count_of(row) <= 1
 
