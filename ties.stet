@@ -3,10 +3,10 @@
 
 pub module
 
-part core/proofs/numbering, core/proofs/naming
+part core/proofs/numbering, core/proofs/naming, core/proofs/checking
 
 import ./core/layout { Layout }
-import ./core/nearest
+import ./core/nearest { Repair }
 import ./core/ranking
 import ./core/reports
 import ./core/shape { Shape }
@@ -191,15 +191,22 @@ pub fn Query.verify(self, returned: [Row]) fails Report<Row> {
 
 // Gives the verdict, the nearest legal answer, and how the returned rows differ from it.
 pub fn Query.check(self, returned: [Row]) -> Report<Row> {
+  claim result.is_legal == @is_obtainable(returned)
+  claim @is_obtainable(result.nearest) and result.marks_difference(returned)
+
   plan = @layout()
-  repair = nearest.find(plan, returned.map(row => copy @ids.get(row)))
+  ids = returned.map(row => copy @ids.get(row))
+  repair = nearest.find(plan, ids)
 
   // The search is intricate, so the verdict has the last word on what it found.
   if not verdict.is_legal(@entries(), @cut, repair.answer.map(pick => @entry(pick.id))) {
     panic("the nearest answer is always legal")
   }
 
-  reports.build(@accepts(returned), repair, plan, @distinct, returned)
+  report = reports.build(@accepts(returned), repair, plan, @distinct, returned)
+  proof reports.shown_repair_marks_difference(report, repair, plan, @distinct, returned, ids)
+  proof shown_answer_is_obtainable(self, plan, repair, report, returned)
+  report
 }
 
 // The standing of each distinct row, in sorted order. Rows that tie are in the order given.

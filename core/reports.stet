@@ -1,8 +1,10 @@
 // The result of a check, in terms of the caller's own rows. All positions count from 0.
 
+part proofs/marks
+
 import unicode
 import ./layout { Layout, Places }
-import ./nearest { Reason, Repair }
+import ./nearest { Pick, Reason, Repair }
 
 // `nearest` is a legal answer with the fewest missing and surplus rows, and among those, the fewest
 // misplaced ones. If the returned rows are legal, it's the same as them and nothing is marked.
@@ -34,8 +36,12 @@ pub fn build<Row: Copy + Owned>(
   distinct: [Row],
   returned: [Row],
 ) -> Report<Row> {
+  claim result.is_legal == is_legal and shows(result, repair, layout, distinct, returned)
+
   var missing = List<Missing<Row>>(), misplaced = List<Misplaced<Row>>()
   for nearest_at, pick in repair.answer {
+    invariant are_marks_of(missing, misplaced, repair.answer[..nearest_at], layout, distinct)
+
     row = distinct[pick.id]
     match pick.origin {
       :kept(_) => {}
@@ -53,6 +59,41 @@ pub fn build<Row: Copy + Owned>(
 
   nearest_rows = repair.answer.map(pick => distinct[pick.id])
   Report { is_legal, missing, surplus, misplaced, nearest: nearest_rows }
+}
+
+// The marks are the whole difference between the returned rows and `nearest`. Each is on the row
+// that it names, no row has two, and the unmarked rows are the same on both sides.
+pub spec fn Report.marks_difference(self, returned: [Row]) -> Bool {
+  (every it in @missing { is_at(@nearest, it.nearest_at, it.row) })
+    and (every it in @surplus { is_at(returned, it.returned_at, it.row) })
+    and (every it in @misplaced {
+      is_at(returned, it.returned_at, it.row) and is_at(@nearest, it.nearest_at, it.row)
+    })
+    and has_no_repeats(@taken_out())
+    and has_no_repeats(@put_in())
+    and identical(unmarked(returned, @taken_out()), unmarked(@nearest, @put_in()))
+}
+
+pub spec fn Report.taken_out(self) -> [Size] {
+  @misplaced.map(it => it.returned_at) + @surplus.map(it => it.returned_at)
+}
+
+pub spec fn Report.put_in(self) -> [Size] {
+  @misplaced.map(it => it.nearest_at) + @missing.map(it => it.nearest_at)
+}
+
+pub spec fn unmarked<T: Exact>(rows: [T], marks: [Size]) -> [T] {
+  if rows.size == 0 { return [] }
+  last = rows.size - 1
+  unmarked(rows[..last], marks) + if any at in marks { at == last } { [] } else { [rows[last]] }
+}
+
+spec fn is_at<T: Exact>(rows: [T], at: Size, row: T) -> Bool {
+  at < rows.size and identical(rows[at], row)
+}
+
+spec fn has_no_repeats(marks: [Size]) -> Bool {
+  every at in marks { marks.count_of(at) == 1 }
 }
 
 pub Report<Row: Shown> is Shown {
