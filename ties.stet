@@ -5,6 +5,7 @@ pub module
 
 part core/proofs/numbering, core/proofs/naming, core/proofs/checking
 
+import ./core/in_order { Returned }
 import ./core/layout { Layout }
 import ./core/nearest { Repair }
 import ./core/ranking
@@ -194,6 +195,21 @@ pub fn Query.check(self, returned: [Row]) -> Report<Row> {
   claim result.is_legal == @is_obtainable(returned)
   claim @is_obtainable(result.nearest) and result.marks_difference(returned)
 
+  // No legal answer is nearer, however its difference is marked.
+  claim every other: Report<Row> {
+    if @is_obtainable(other.nearest) and other.marks_difference(returned) {
+      result.is_as_near_as(other)
+    }
+  }
+
+  // A legal answer gets no marks, and an illegal one gets some.
+  claim result.is_legal == (result.missing.size + result.surplus.size + result.misplaced.size == 0)
+
+  claim every it in result.missing { @is_rightly_called(it, returned, result.nearest) }
+  claim every it in result.misplaced {
+    every at: Size { it.places.has(at) == @can_stand_at(it.row, at) }
+  }
+
   plan = @layout()
   ids = returned.map(row => copy @ids.get(row))
   repair = nearest.find(plan, ids)
@@ -204,8 +220,7 @@ pub fn Query.check(self, returned: [Row]) -> Report<Row> {
   }
 
   report = reports.build(@accepts(returned), repair, plan, @distinct, returned)
-  proof reports.shown_repair_marks_difference(report, repair, plan, @distinct, returned, ids)
-  proof shown_answer_is_obtainable(self, plan, repair, report, returned)
+  proof report_is_true(self, plan, repair, report, returned, ids)
   report
 }
 
@@ -345,6 +360,26 @@ pub spec fn Query.is_true(self, standing: Standing<Row>) -> Bool {
     and every at: Size {
       @can_stand_at(row, at) == (standing.places is some(places) and places.has(at))
     }
+}
+
+// A missing row is required if every legal answer has more copies of it than were returned.
+// Otherwise, some legal answer does with fewer copies than the nearest one.
+pub spec fn Query.is_rightly_called(
+  self,
+  missing: Missing<Row>,
+  returned: [Row],
+  answer: [Row],
+) -> Bool {
+  row = missing.row
+  if missing.is_required {
+    every other: List<Row> {
+      if @is_obtainable(other) { other.count_of(row) > returned.count_of(row) }
+    }
+  } else {
+    any other: List<Row> {
+      @is_obtainable(other) and other.count_of(row) < answer.count_of(row)
+    }
+  }
 }
 
 pub spec fn Query.some_answer_has(self, row: Row, copies: Int) -> Bool {

@@ -34,20 +34,9 @@ pub data Repair { answer: List<Pick>, rejects: List<Reject> }
 
 // `returned` has the id of each returned row, or none for one that doesn't qualify.
 pub fn find(layout: Layout, returned: [Size?]) -> Repair {
+  claim result.is_nearest(layout, returned)
+
   spec offered = qualifying_rows(returned)
-
-  claim layout.shape.is_legal(entries_of(layout, result.answer))
-  claim result.accounts_for(returned)
-  claim every pick in result.answer {
-    is_rightly_called(layout, pick, rows_of(layout, offered), entries_of(layout, result.answer))
-  }
-
-  // No more of the returned rows fit in an answer, and no more can stay in their order.
-  claim returned.size - result.rejects.size == layout.shape.capacity(rows_of(layout, offered))
-  claim every rival: List<Returned> {
-    if in_order.can_keep(layout, offered, rival) { rival.size <= kept_at(result.answer).size }
-  }
-
   var qualifying = List<Returned>()
   for at, found in returned {
     invariant qualifying == qualifying_rows(returned[..at])
@@ -190,6 +179,24 @@ fn arrange(layout: Layout, kept: [Returned], added: [Pick]) -> List<Pick> {
 }
 
 // What a repair says. These definitions are only for claims.
+
+// The answer is legal. No more of the returned rows fit in one, and no more can stay in their
+// order.
+pub spec fn Repair.is_nearest(self, layout: Layout, returned: [Size?]) -> Bool {
+  require returned.size <= 1 << 48
+
+  offered = qualifying_rows(returned)
+  answer = entries_of(layout, @answer)
+  layout.shape.is_legal(answer)
+    and @accounts_for(returned)
+    and (every pick in @answer {
+      is_rightly_called(layout, pick, rows_of(layout, offered), answer)
+    })
+    and returned.size - @rejects.size == layout.shape.capacity(rows_of(layout, offered))
+    and every rival: List<Returned> {
+      if in_order.can_keep(layout, offered, rival) { rival.size <= kept_at(@answer).size }
+    }
+}
 
 pub spec fn qualifying_rows(returned: [Size?]) -> [Returned] {
   require returned.size <= 1 << 48

@@ -74,6 +74,13 @@ pub spec fn Report.marks_difference(self, returned: [Row]) -> Bool {
     and identical(unmarked(returned, @taken_out()), unmarked(@nearest, @put_in()))
 }
 
+// It has no more missing or surplus rows, and if it has as many, no more misplaced ones.
+pub spec fn Report.is_as_near_as(self, other: Report<Row>) -> Bool {
+  @missing.size <= other.missing.size
+    and @surplus.size <= other.surplus.size
+    and @surplus.size + @misplaced.size <= other.surplus.size + other.misplaced.size
+}
+
 pub spec fn Report.taken_out(self) -> [Size] {
   @misplaced.map(it => it.returned_at) + @surplus.map(it => it.returned_at)
 }

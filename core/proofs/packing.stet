@@ -65,3 +65,32 @@ pub proof fn capacity_is_most(shape: Shape, chosen: [Entry], rows: [Entry]) {
   maximal_is_most(shape, shape.packed(rows), rows, chosen)
   if shape.is_maximal(chosen, rows) { maximal_is_most(shape, chosen, rows, shape.packed(rows)) }
 }
+
+// The rows at some of a legal answer's positions fit, and are sorted.
+pub proof fn part_of_an_answer(shape: Shape, answer: [Entry], positions: [Size], rows: [Entry]) {
+  require shape.is_valid(), shape.is_legal(answer), positions.strictly_sorted((a, b) => a < b)
+  require rows.size == positions.size,
+    every index, at in positions { answer.get(at) == rows[index] }
+  claim shape.fits(rows) and verdict.is_by_rank(rows)
+
+  prove every at, row in answer { row.cell.rank == verdict.ranks(shape.sample)[at] }
+  prove verdict.is_by_rank(answer)
+  prove every row in rows { rows.count_of(row) <= answer.count_of(row) } by {
+    picked_are_within(answer, positions, rows, row)
+  }
+
+  fewer_fit(shape, rows, answer)
+}
+
+proof fn picked_are_within(answer: [Entry], positions: [Size], rows: [Entry], row: Entry) {
+  require positions.strictly_sorted((a, b) => a < b)
+  require rows.size == positions.size,
+    every index, at in positions { answer.get(at) == rows[index] }
+  decreases positions.size
+  claim rows.count_of(row) <= answer.count_of(row)
+
+  if positions.last() is some(at) {
+    picked_are_within(answer[..at], positions[..positions.size - 1], rows[..rows.size - 1], row)
+    prove answer == answer[..at] + [answer[at]] + answer[at + 1..]
+  }
+}
