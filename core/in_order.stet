@@ -21,7 +21,7 @@ pub data Returned { at: Size, id: Size }
 data Chain { length: Size, first: Size, previous: Size? }
 
 // Returns the rows to keep, in the order that they were returned.
-pub fn longest(layout: Layout, returned: [Returned]) -> List<Returned> {
+internal fn longest(layout: Layout, returned: [Returned]) -> List<Returned> {
   proved require is_increasing(returned)
 
   // They fit and are in order, and no more of the returned rows do.

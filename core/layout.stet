@@ -51,7 +51,8 @@ pub type Layout {
 
 // `distinct` has each row once, at the position of its id. `rows` has the duplicates too.
 pub fn Layout.new(distinct: [Entry], rows: [Entry], cut: Cut) -> Layout {
-  proved require lists_each_row(distinct, rows)
+  require every id, row in distinct { row.id == id }
+  require every row in rows { distinct.get(row.id) == row }
   claim result.entries == distinct and result.shape.describes(rows, cut)
 
   var cell_numbers = Map<Cell, Size>(), kinds = List<Kind>(), tie_count: Size = 0

@@ -89,7 +89,7 @@ pub fn Room.add(edit self, id: Size) {
 }
 
 // The row has to have been added.
-pub fn Room.remove(edit self, id: Size) {
+internal fn Room.remove(edit self, id: Size) {
   proved require id < @entries.size and @held.has(@entries[id])
   claim @has_the_pools_of(old self)
   claim is_permutation(@held + [@entries[id]], old @held)
