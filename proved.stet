@@ -57,6 +57,40 @@ fn build(players: [Player], calls: [Call]) -> Query<Player> {
   query
 }
 
+// The harms that a tester fears, with no mention of orderings. If a page of the top scores is
+// accepted, it has no player too often, and no tie has excused leaving out a better one.
+pub fn accepts_top(players: [Player], limit: Count, returned: [Player]) -> Bool {
+  claim succeeds and (not result or is_harmless(players, limit, returned))
+
+  calls: List<Call> = [:limit(limit), :by_score(:descending)]
+  prove every a: Player {
+    every b: Player { is_before(a, b, calls) == (a.score > b.score) }
+  } by {
+    unfold is_before(a, b, calls) 3
+  }
+
+  prove counts(calls) == Counts { cap: none, offset: 0, limit } by { unfold counts(calls) 3 }
+  prove every ordering: List<Player> {
+    if is_permutation(ordering, players)
+        and is_sorted(ordering, calls)
+        and returned == answer_for(ordering, calls) {
+      is_harmless(players, limit, returned)
+    }
+  } by {
+    first_are_harmless(players, limit, ordering, returned)
+  }
+
+  accepts(players, calls, returned)
+}
+
+spec fn is_harmless(players: [Player], limit: Count, returned: [Player]) -> Bool {
+  returned.size == min(limit, players.size) and every player in players + returned {
+    returned.count_of(player) <= players.count_of(player)
+      and (returned.all(other => other.score >= player.score)
+        or returned.count_of(player) == players.count_of(player))
+  }
+}
+
 // A float key sorts as its numbers do, and is refused just if one of them is a NaN.
 pub fn by_relevance(ids: [u8], scores: [F64; 256]) -> Query<u8> {
   claim fails == any id in ids { scores[id].is_nan() }
@@ -181,4 +215,20 @@ proof fn same_cap(query: Query<Player>, calls: [Call], ordering: [Player]) {
       count_same(front, other => query.is_same_group(other, last), other => other.team == last.team)
     }
   }
+}
+
+proof fn first_are_harmless(
+  players: [Player],
+  limit: Count,
+  ordering: [Player],
+  returned: [Player],
+) {
+  require is_permutation(ordering, players), ordering.sorted((a, b) => a.score > b.score)
+  require returned == ordering[..min(limit, ordering.size)]
+  claim is_harmless(players, limit, returned)
+
+  permutation_size(ordering, players)
+  rest = ordering[returned.size..]
+  prove ordering == returned + rest
+  prove every player in rest { returned.all(other => other.score >= player.score) }
 }

@@ -169,6 +169,7 @@ pub fn Query.limit(take self, limit: Count) -> Query<Row> {
 // Whether some ordering of the ties gives exactly these rows, in this order.
 pub fn Query.accepts(self, returned: [Row]) -> Bool {
   claim result == @is_obtainable(returned)
+  claim never panics
 
   proof numbering_keeps_legality(self, returned)
   var answer = List<Entry>()
