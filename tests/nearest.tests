@@ -58,6 +58,7 @@ test "no legal answer is nearer, in larger worlds" (seed: u32) {
     for returned in [shuffled, damaged] {
       report = query.check(returned)
       check_report(world, legal, returned, report)
+      expect world.query().check(returned) == report
       expect Limits(world).least_distance(returned) == count_marks(report)
     }
   }

@@ -18,6 +18,19 @@ test "the listing marks each difference, and says why" {
     """
 }
 
+test "every surplus row is listed, with its reason" {
+  query = by_tens([10, 20, 21, 23, 40]).offset(1).limit(2)
+  expect "{query.check([10, 20, 20, 21, 23, 40, 99])}" == """
+    illegal: 0 missing, 5 surplus, 0 misplaced. The nearest legal answer:
+         ...
+    -    10   surplus: returned at 0, but the offset skips it
+    -    20   surplus: returned at 2, but it was returned more times than it qualifies
+    -    23   surplus: returned at 4, but other rows that tie with it fill its places
+    -    40   surplus: returned at 5, but it's past the limit
+    -    99   surplus: returned at 6, but it isn't a qualifying row
+    """
+}
+
 test "a misplaced row with no ties has just one place" {
   expect "{by_tens([10, 20, 30]).check([30, 10, 20])}" == """
     illegal: 0 missing, 0 surplus, 1 misplaced. The nearest legal answer:
