@@ -63,23 +63,6 @@ pub fn accepts_top(players: [Player], limit: Count, returned: [Player]) -> Bool 
   claim succeeds and (not result or is_harmless(players, limit, returned))
 
   calls: List<Call> = [:limit(limit), :by_score(:descending)]
-  prove every a: Player {
-    every b: Player { is_before(a, b, calls) == (a.score > b.score) }
-  } by {
-    unfold is_before(a, b, calls) 3
-  }
-
-  prove counts(calls) == Counts { cap: none, offset: 0, limit } by { unfold counts(calls) 3 }
-  prove every ordering: List<Player> {
-    if is_permutation(ordering, players)
-        and is_sorted(ordering, calls)
-        and returned == answer_for(ordering, calls) {
-      is_harmless(players, limit, returned)
-    }
-  } by {
-    first_are_harmless(players, limit, ordering, returned)
-  }
-
   accepts(players, calls, returned)
 }
 
@@ -198,7 +181,6 @@ proof fn same_answer(query: Query<Player>, calls: [Call], ordering: [Player]) {
   claim query.is_ordering(ordering) == is_sorted(ordering, calls)
   claim query.answer_for(ordering) == answer_for(ordering, calls)
 
-  permutation_size(ordering, query.rows())
   same_cap(query, calls, ordering)
 }
 
@@ -215,20 +197,4 @@ proof fn same_cap(query: Query<Player>, calls: [Call], ordering: [Player]) {
       count_same(front, other => query.is_same_group(other, last), other => other.team == last.team)
     }
   }
-}
-
-proof fn first_are_harmless(
-  players: [Player],
-  limit: Count,
-  ordering: [Player],
-  returned: [Player],
-) {
-  require is_permutation(ordering, players), ordering.sorted((a, b) => a.score > b.score)
-  require returned == ordering[..min(limit, ordering.size)]
-  claim is_harmless(players, limit, returned)
-
-  permutation_size(ordering, players)
-  rest = ordering[returned.size..]
-  prove ordering == returned + rest
-  prove every player in rest { returned.all(other => other.score >= player.score) }
 }

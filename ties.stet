@@ -269,10 +269,7 @@ fn Query.standing(self, plan: Layout, id: Size) -> Standing<Row> {
     places: plan.places(id),
   }
 
-  proof if @is_laid_out(plan) {
-    prove plan.entries[id] == @entry_of(standing.row)
-    counted_standing_is_true(self, plan.shape, standing)
-  }
+  proof if @is_laid_out(plan) { counted_standing_is_true(self, plan.shape, standing) }
 
   standing
 }
@@ -306,10 +303,8 @@ fn number<T: Key + Copy>(values: [T]) -> (List<Size>, Map<T, Size>) {
 
   var numbers = List<Size>(), known = Map<T, Size>()
   for at, value in values {
-    invariant is_numbering(known.keys(), known)
     invariant numbers.size == at
     invariant every earlier in 0..at { known.get(values[earlier]) == numbers[earlier] }
-    invariant every n in 0..known.size { numbers.has(n) }
 
     next = known.size
     numbers.push(known.get_or_insert(value, next))

@@ -45,6 +45,7 @@ internal fn longest(layout: Layout, returned: [Returned]) -> List<Returned> {
   prove candidates.map(row => layout.kinds[row.id].rank)
     == candidates.map(row => layout.entry(row.id).cell.rank)
   for number, tie in ties {
+    // The earlier ties are done, and each of their candidates has been admitted.
     invariant search.has_admitted(latest, chains.size) and search.starts_a_tie(chains.size)
     invariant ties[number..] == search.ties_from(chains.size)
     invariant search.are_longest(chains) and search.are_ends(ends, chains, chains.size)
@@ -88,13 +89,13 @@ internal fn longest(layout: Layout, returned: [Returned]) -> List<Returned> {
     spec first = chains[last].first
     prove search.is_a_chain(chains, last)
     for index, row in candidates[chains[last].first..=last] {
+      // The room holds the later stretches' rows, and as many of this one's as have fitted.
       invariant space.is_for(layout) and space.held == rows_of(layout, kept)
       invariant space.held == rows_of(layout, later) + search.packed(first, first + index)
       invariant search.are_compatible(kept)
         and search.are_kept_before(kept, first, last, first + index)
 
       proof other_ties_leave_room(search, later, first, first + index)
-      proof keep_one_more(search, kept, first, last, first + index)
       if not space.fits(row.id) { continue }
       space.add(row.id)
       kept.push(row)
@@ -217,7 +218,6 @@ fn Latest.admit(edit self, id: Size) -> Size? {
   for bound in Bound.all { @queues[@space.pool(id, bound)].push_back(@held.size) }
   @held.push(id)
   @seen = proof_only(@seen + [@space.entries[id]])
-  prove @queues.size == ready.queues.size
   prove every pool, queue in @queues {
     queue.items()
       == ready.queues[pool].items()

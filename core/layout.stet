@@ -120,10 +120,8 @@ fn place_ties(tie_sizes: [Size], cut: Cut, common: ProofOnly<Shape>) -> List<Tie
   var ties = List<Tie>(), start: Size = 0
   for at, survivors in tie_sizes {
     invariant ties.size == at and start == better_than(common.survivors, at)
-    invariant every rank, tie in ties { is_tie_of(tie, rank, common) }
 
     proof shape.next_rank(common.survivors, at)
-    proof shape.next_rank(common.sample, at)
     proof shape.better_in_window(common.survivors, first, last, at)
     proof shape.better_in_window(common.survivors, first, last, at + 1)
     end = start + survivors

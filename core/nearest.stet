@@ -44,7 +44,6 @@ pub fn find(layout: Layout, returned: [Size?]) -> Repair {
     if found is some(id) { qualifying.push(Returned { at, id }) }
   }
 
-  prove qualifying == offered
   kept = in_order.longest(layout, qualifying)
   var space = Room(layout), is_kept = List.filled(returned.size, false)
   for index, row in kept {
@@ -62,8 +61,10 @@ pub fn find(layout: Layout, returned: [Size?]) -> Repair {
   for at, found in returned {
     invariant space.is_for(layout)
       and space.held == rows_of(layout, kept) + entries_of(layout, added)
-    invariant layout.shape.is_maximal(space.held, rows_of(layout, tried))
+
+    // Each row that's kept or comes earlier has been tried once, and no more of them would fit.
     invariant has_tried(tried, returned, is_kept, at)
+    invariant layout.shape.is_maximal(space.held, rows_of(layout, tried))
     invariant is_sorted_out(added, rejects, is_kept, at)
     invariant every pick in added {
       pick.id < layout.kinds.size

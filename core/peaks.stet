@@ -20,24 +20,15 @@ pub fn Peaks.new(size: Size) -> Peaks {
 
   var leaves: Size = 1
   while leaves < size {
-    invariant doubles_to(1, leaves)
-
     proof doubles_further(1, leaves)
     leaves *= 2
   }
 
   var spans = List.filled(2 * leaves, Span { total: 0, peak: 0, peak_at: 0 })
-  for at in 0..leaves {
-    invariant spans.size == 2 * leaves
-      and every span in spans { span.total == 0 and span.peak == 0 }
-    invariant every done in leaves..leaves + at { spans[done].peak_at == done - leaves }
-
-    spans[leaves + at].peak_at = at
-  }
+  for at in 0..leaves { spans[leaves + at].peak_at = at }
 
   for at in reverse 1..leaves {
     invariant spans.size == 2 * leaves and every span in spans { span.total == 0 }
-    invariant every done in at..spans.size { is_up_to_date(spans, done) }
 
     spans[at] = join(spans[2 * at], spans[2 * at + 1])
   }
@@ -55,21 +46,12 @@ pub fn Peaks.raise_from(edit self, start: Size, amount: Int) {
   var at = @spans.size / 2 + start
   @spans[at].total += amount
   @spans[at].peak += amount
-  spec raised = @spans
   while at > 1 {
-    invariant @spans.size == raised.size and 1 <= at < @spans.size
-    invariant every leaf in @spans.size / 2..@spans.size { @spans[leaf] == raised[leaf] }
+    // Only the span above this one is out of date.
     invariant every other in 1..@spans.size { other == at / 2 or is_up_to_date(@spans, other) }
 
     at /= 2
     @spans[at] = join(@spans[2 * at], @spans[2 * at + 1])
-  }
-
-  prove every end in 0..=@spans.size / 2 {
-    total_before(@spans, end)
-      == total_before(old @spans, end) + if end > start { amount } else { 0 }
-  } by {
-    one_step_raises_the_rest(old @spans, @spans, start, amount, end)
   }
 }
 

@@ -33,23 +33,8 @@ pub fn refine<K: Ordered>(
     sorts_before(keys[a], keys[b], direction, nulls)
   })
 
-  prove every row in order { 0 <= row < ranks.size }
-  prove every row in 0..ranks.size { order.has(row) }
-  prove every j in 0..order.size {
-    every i in 0..j { order[i] != order[j] }
-  }
-
-  prove if is_ordered {
-    every j in 0..order.size {
-      every i in 0..j {
-        not is_ahead(ranks, keys, direction, nulls, order[j], order[i])
-      }
-    }
-  }
-
   var refined = List.filled(ranks.size, Size(0))
   for at in 1..order.size {
-    invariant refined.size == ranks.size
     invariant if is_ordered and order.size > 0 {
       every j in 0..at {
         every i in 0..j {

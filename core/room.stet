@@ -79,13 +79,7 @@ pub fn Room.add(edit self, id: Size) {
   claim @held == old @held + [@entries[id]]
 
   for bound in Bound.all { @left[@pools[id][Int(bound)]] -= 1 }
-  proof shape.admitted_row_fits(@shape, @held, @entries[id])
   @held = proof_only(@held + [@entries[id]])
-  prove every other in @entries {
-    every bound: Bound {
-      if shares(@entries[id], other, bound) { shares(other, @entries[id], bound) }
-    }
-  }
 }
 
 // The row has to have been added.
@@ -97,13 +91,6 @@ internal fn Room.remove(edit self, id: Size) {
   for bound in Bound.all { @left[@pools[id][Int(bound)]] += 1 }
   spec at = @held.find(@entries[id]) else 0
   spec rest = @held.without(at)
-  prove @held == @held[..at] + [@entries[id]] + @held[at + 1..]
-  prove every row in @entries {
-    every bound: Bound {
-      used(@held, row, bound) == used(rest, row, bound) + Int(shares(@entries[id], row, bound))
-    }
-  }
-
   proof shape.fewer_fit(@shape, rest, @held)
   @held = proof_only(rest)
 }
@@ -137,17 +124,4 @@ spec fn are_pools_of(pools: [[Size; 3]], entries: [Entry]) -> Bool {
       }
     }
   }
-}
-
-pub proof fn pool_members(space: Room, id: Size, bound: Bound, other: Size) {
-  require id < space.entries.size, other < space.entries.size
-  claim space.is_in_pool(other, space.pool(id, bound))
-    == shares(space.entries[other], space.entries[id], bound)
-
-  prove (space.pool(other, :copies) == space.pool(id, bound))
-    == (bound == :copies and shares(space.entries[other], space.entries[id], bound))
-  prove (space.pool(other, :quota) == space.pool(id, bound))
-    == (bound == :quota and shares(space.entries[other], space.entries[id], bound))
-  prove (space.pool(other, :places) == space.pool(id, bound))
-    == (bound == :places and shares(space.entries[other], space.entries[id], bound))
 }

@@ -71,12 +71,6 @@ proof fn first_tie(search: Search, start: Int) {
   claim start < end <= search.candidates.size and search.starts_a_tie(end)
   claim every index in start..end { search.rank(index) == search.rank(start) }
   claim search.ties_from(start)[1..] == search.ties_from(end)
-
-  rest = search.candidates[start..]
-  unfold rest.chunks_by(row => search.layout.entry(row.id).cell.rank)
-  keys = rest.map(row => search.layout.entry(row.id).cell.rank)
-  prove every index in start..search.candidates.size { search.rank(index) == keys[index - start] }
-  prove rest[end - start..] == search.candidates[end..]
 }
 
 // The chains.
@@ -187,13 +181,6 @@ proof fn extended_chains_are_longest(
 
   claim search.are_longest(chains) and search.are_ends(ends, chains, start)
 
-  prove every last in 0..start {
-    search.is_a_chain(chains, last) and search.is_unbeaten(chains, last)
-  } by {
-    prove search.is_a_chain(earlier, last) and search.is_unbeaten(earlier, last)
-  }
-
-  prove search.are_ends(ends, chains, start)
   prove every last in start..chains.size {
     search.is_a_chain(chains, last) and search.is_unbeaten(chains, last)
   } by {
@@ -215,10 +202,6 @@ proof fn extended_chain_is_longest(
   require every index in start..=last { search.rank(index) == search.rank(start) }
   claim search.is_a_chain(chains, last)
   claim search.is_unbeaten(chains, last)
-
-  prove every index in 0..start {
-    search.rank(index) <= search.rank(start - 1) < search.rank(start)
-  }
 
   ends_before(search, ends, chains[last].first)
   prove every first in start..=last {
@@ -242,10 +225,7 @@ proof fn a_shorter_chain_ends_earlier(search: Search, chains: [Chain], ends: [Si
   prove search.is_a_chain(chains, last)
   one_row_adds_at_most_one(search, chain.first, last)
   if chain.first < last {
-    prove search.rank(last - 1) == search.rank(last) and search.is_unbeaten(chains, last - 1)
     prove chains[last - 1].length >= chain.length - 1 and search.at(last - 1) < search.at(last)
-  } else {
-    prove search.stretch(last, last) == 0
   }
 }
 

@@ -18,8 +18,6 @@ proof fn shown_answer_is_obtainable<Row: Key + Copy + Owned>(
     query.ids.has(report.nearest[at]) and query.entry_of(report.nearest[at]) == plan.entry(pick.id)
   }
 
-  prove query.numbered(report.nearest) == nearest.entries_of(plan, repair.answer)
-
   number_an_answer(query, plan.shape, report.nearest)
 }
 
@@ -114,10 +112,6 @@ proof fn only_legal_rows_are_unmarked<Row: Key + Copy + Owned>(
   }
 
   prove unchanged.marks_difference(returned)
-  if report.missing.size + report.surplus.size + report.misplaced.size == 0 {
-    prove report.taken_out() == [] and report.put_in() == []
-    prove identical(report.nearest, returned)
-  }
 }
 
 proof fn offered_counts<Row: Key + Copy + Owned>(
@@ -164,10 +158,7 @@ proof fn shared_rows_fit<Row: Key + Copy + Owned>(
     )
   } by {
     numbering_keeps_counts(query, shared, row)
-    numbering_keeps_counts(query, other.nearest, row)
     offered_counts(query, plan, returned, ids, row)
-    prove shared.count_of(row) <= returned.count_of(row)
-    prove shared.count_of(row) <= other.nearest.count_of(row)
   }
 
   shape.fewer_fit(plan.shape, query.numbered(shared), query.numbered(other.nearest))
@@ -200,17 +191,11 @@ proof fn unmarked_rows_can_be_kept<Row: Key + Copy + Owned>(
   reports.unmarked_are_at_gaps(returned, other.taken_out())
   reports.unmarked_are_at_gaps(other.nearest, other.put_in())
   prove from.size == to.size
-  prove every index, at in from {
-    to[index] < answer.size
-      and at < returned.size
-      and identical(returned[at], other.nearest[to[index]])
-  }
 
   prove every index, row in rival {
     ids[row.at] == some(row.id) and plan.entry(row.id) == answer[to[index]]
   }
 
-  prove every row in rival { nearest.qualifying_rows(ids).has(row) }
   shape.part_of_an_answer(plan.shape, answer, to, in_order.rows_of(plan, rival))
 }
 
@@ -237,8 +222,6 @@ proof fn missing_is_rightly_called<Row: Key + Copy + Owned>(
   claim query.is_rightly_called(missing, returned, answer)
 
   (row, entry) = (missing.row, plan.entry(pick.id))
-  prove query.ids.has(row) and query.entry_of(row) == entry
-  number_an_answer(query, plan.shape, answer)
   numbering_keeps_counts(query, answer, row)
   offered_counts(query, plan, returned, ids, row)
   shape.fewest_copies_is_least(plan.shape, entry)
@@ -247,7 +230,6 @@ proof fn missing_is_rightly_called<Row: Key + Copy + Owned>(
     if query.is_obtainable(other) { other.count_of(row) >= plan.shape.fewest_copies(entry) }
   } by {
     number_an_answer(query, plan.shape, other)
-    numbering_keeps_counts(query, other, row)
   }
 }
 

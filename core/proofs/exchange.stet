@@ -37,9 +37,7 @@ proof fn more_in_an_inner_pool(a: [Entry], b: [Entry], row: Entry, outer: Bound,
   if a.first_where(other => shares(other, row, outer)) is some(first)
       and used(a, first, inner) <= used(b, first, inner) {
     (rest_a, rest_b) = (outside(a, first, inner), outside(b, first, inner))
-    outside_size(a, first, inner)
     outside_used(a, first, inner, row, outer)
-    outside_used(b, first, inner, row, outer)
     more_in_an_inner_pool(rest_a, rest_b, row, outer, inner)
     prove every other in rest_a {
       a.has(other)
@@ -60,8 +58,6 @@ proof fn more_in_a_tie(a: [Entry], b: [Entry]) {
   first = a[0]
   if used(a, first, :places) <= used(b, first, :places) {
     (rest_a, rest_b) = (outside(a, first, :places), outside(b, first, :places))
-    outside_size(a, first, :places)
-    outside_size(b, first, :places)
     more_in_a_tie(rest_a, rest_b)
     prove every other in rest_a {
       a.has(other)
@@ -69,7 +65,6 @@ proof fn more_in_a_tie(a: [Entry], b: [Entry]) {
         and used(rest_b, other, :places) == used(b, other, :places)
     } by {
       outside_used(a, first, :places, other, :places)
-      outside_used(b, first, :places, other, :places)
     }
   }
 }
@@ -90,7 +85,6 @@ proof fn more_of_a_tied_row(a: [Entry], b: [Entry], row: Entry) {
     if a.first_where(x => shares(x, tied, :quota) and used(a, x, :copies) > used(b, x, :copies))
         is some(found) {
       same_pool(a, found, tied, :quota)
-      same_pool(b, found, tied, :quota)
     }
   }
 }
@@ -106,7 +100,6 @@ pub proof fn exchange(shape: Shape, more: [Entry], fewer: [Entry]) {
     more_of_a_tied_row(more, fewer, tied)
     if more.first_where(x => shares(x, tied, :places) and has_more(more, fewer, x)) is some(found) {
       same_pool(more, found, tied, :places)
-      same_pool(fewer, found, tied, :places)
     }
   }
 }
@@ -118,44 +111,16 @@ pub proof fn fits_in_every_pool(shape: Shape, rows: [Entry], row: Entry, bound: 
 
   if rows.first_where(other => shares(other, row, bound)) is some(other) {
     same_pool(rows, other, row, bound)
-    same_limit(shape, other, row, bound)
   }
 }
 
 pub proof fn same_limit(shape: Shape, a: Entry, b: Entry, bound: Bound) {
   claim if shares(a, b, bound) { shape.most(a, bound) == shape.most(b, bound) }
-
-  same_pool(shape.rows, a, b, bound)
-  same_pool(shape.survivors, a, b, bound)
-  same_pool(shape.sample, a, b, bound)
 }
 
 pub proof fn admitted_row_fits(shape: Shape, rows: [Entry], row: Entry) {
   require shape.fits(rows), shape.admits(rows, row)
   claim shape.fits(rows + [row])
-
-  prove every other in rows + [row] {
-    every bound: Bound { used(rows + [row], other, bound) <= shape.most(other, bound) }
-  } by {
-    admitted_row_fits_pool(shape, rows, row, other, :copies)
-    admitted_row_fits_pool(shape, rows, row, other, :quota)
-    admitted_row_fits_pool(shape, rows, row, other, :places)
-  }
-}
-
-proof fn admitted_row_fits_pool(
-  shape: Shape,
-  rows: [Entry],
-  row: Entry,
-  other: Entry,
-  bound: Bound,
-) {
-  require shape.fits(rows), shape.admits(rows, row)
-  claim used(rows + [row], other, bound) <= shape.most(other, bound)
-
-  fits_in_every_pool(shape, rows, other, bound)
-  same_pool(rows, other, row, bound)
-  same_limit(shape, other, row, bound)
 }
 
 pub proof fn fewer_use_less(fewer: [Entry], rows: [Entry], row: Entry) {
@@ -166,10 +131,6 @@ pub proof fn fewer_use_less(fewer: [Entry], rows: [Entry], row: Entry) {
   claim fewer.size <= rows.size
 
   verdict.minus_completes(rows, fewer)
-  joined = fewer + verdict.minus(rows, fewer)
-  prove used(joined, row, :copies) == used(rows, row, :copies)
-  prove used(joined, row, :quota) == used(rows, row, :quota)
-  prove used(joined, row, :places) == used(rows, row, :places)
 }
 
 pub proof fn fewer_fit(shape: Shape, fewer: [Entry], rows: [Entry]) {
@@ -221,8 +182,6 @@ pub proof fn full_and_sorted_is_legal(shape: Shape, answer: [Entry]) {
     used_counts(shape.sample, row)
   }
 
-  prove verdict.ranks(answer) + verdict.ranks(shape.sample) == verdict.ranks(answer + shape.sample)
-
   verdict.sorted_ranks_are_equal(answer, shape.sample)
 }
 
@@ -234,7 +193,6 @@ proof fn every_tie_is_full(shape: Shape, answer: [Entry], row: Entry) {
   if used(answer, row, :places) < shape.most(row, :places) {
     (rest, others) = (outside(answer, row, :places), outside(shape.sample, row, :places))
     outside_size(answer, row, :places)
-    outside_size(shape.sample, row, :places)
     more_in_a_tie(rest, others)
     prove every other in rest { used(rest, other, :places) <= used(others, other, :places) } by {
       outside_used(answer, row, :places, other, :places)
@@ -265,7 +223,6 @@ pub proof fn completed_is_legal(shape: Shape, rows: [Entry], row: Entry) {
     shape.completed(rows).count_of(row) == rows.count_of(row)
   }
 
-  unfold shape.completed(rows)
   sample_is_legal(shape)
   no_more_fit(shape, rows)
   if rows.size < shape.sample.size {
@@ -277,9 +234,6 @@ pub proof fn completed_is_legal(shape: Shape, rows: [Entry], row: Entry) {
   } else {
     sorted = verdict.inserted_all([], rows)
     verdict.inserted_all_is_ordering([], rows)
-    prove is_permutation(sorted, rows)
-    permutation_size(sorted, rows)
-    permutation_count_of(sorted, rows, row)
     fewer_fit(shape, sorted, rows)
     full_and_sorted_is_legal(shape, sorted)
   }

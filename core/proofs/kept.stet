@@ -35,20 +35,6 @@ spec fn Search.are_kept_before(self, kept: [Returned], first: Int, last: Int, ne
   }
 }
 
-proof fn keep_one_more(search: Search, kept: [Returned], first: Int, last: Int, next: Int) {
-  require search.is_sorted(), 0 <= first <= next <= last < search.candidates.size
-  require search.rank(first) == search.rank(last)
-  require search.are_compatible(kept), search.are_kept_before(kept, first, last, next)
-  claim search.are_kept_before(kept, first, last, next + 1)
-  claim search.are_kept_before(kept + [search.candidates[next]], first, last, next + 1)
-  claim search.are_compatible(kept + [search.candidates[next]])
-
-  prove search.rank(next) == search.rank(last)
-    and search.at(first) <= search.at(next) <= search.at(last)
-  prove next == last
-    or (search.rank(next + 1) == search.rank(last) and search.at(next) < search.at(next + 1))
-}
-
 proof fn other_ties_leave_room(search: Search, later: [Returned], first: Int, next: Int) {
   require 0 <= first <= next < search.candidates.size
   require every row in later { search.rank_of(row) > search.rank(next) }
@@ -79,7 +65,6 @@ proof fn sorted_can_be_kept(
   require is_permutation(kept, found), kept.sorted((a, b) => a.at < b.at)
   claim can_keep(search.layout, returned, kept)
 
-  permutation_all_pairs(kept, found, (a, b) => search.is_compatible(a, b))
   prove every later in 0..kept.size {
     every earlier in 0..later { search.is_compatible(kept[earlier], kept[later]) }
   }
@@ -104,7 +89,6 @@ proof fn no_rival_is_longer(
 
   rows = rows_of(search.layout, rival)
   prove every row in rival { search.candidates.has(row) } by {
-    prove rows.has(search.layout.entry(row.id))
     shape.no_more_copies_fit(search.layout.shape, rows, search.layout.entry(row.id))
   }
 
@@ -128,17 +112,13 @@ proof fn rival_is_no_longer_than_its_chain(
   rows = rows_of(search.layout, rival)
   split = shape.better_than(rows, search.rank(last))
   shape.better_are_first(rows, search.rank(last))
-  prove every at, row in rival { search.rank_of(row) == rows[at].cell.rank }
-  prove split < rival.size
   (front, back) = (rival[..split], rival[split..])
   part_can_be_kept(search.layout, search.candidates, rival, split)
-  prove every row in back { search.rank_of(row) == search.rank(last) }
   if search.candidates.find(rival[split]) is some(first) {
     stretch_counts_for_enough(search, back, first, last)
     prove search.is_unbeaten(chains, last)
     if split > 0 and search.candidates.find(rival[split - 1]) is some(previous) {
       rival_is_no_longer_than_its_chain(search, chains, front, previous)
-      prove search.may_follow(previous, first)
     }
   }
 }
@@ -149,7 +129,6 @@ proof fn part_can_be_kept(layout: Layout, returned: [Returned], kept: [Returned]
 
   prove rows_of(layout, kept) == rows_of(layout, kept[..split]) + rows_of(layout, kept[split..])
 
-  shape.fewer_fit(layout.shape, rows_of(layout, kept[..split]), rows_of(layout, kept))
   shape.fewer_fit(layout.shape, rows_of(layout, kept[split..]), rows_of(layout, kept))
 }
 
@@ -181,14 +160,7 @@ proof fn rows_are_within(layout: Layout, kept: [Returned], returned: [Returned])
   require is_increasing(kept), every row in kept { returned.has(row) }
   claim verdict.is_within(rows_of(layout, kept), rows_of(layout, returned))
 
-  prove every row in kept { kept.count_of(row) <= returned.count_of(row) } by {
-    each_is_there_once(kept, row)
-  }
-
   verdict.minus_completes(returned, kept)
-  rest = verdict.minus(returned, kept)
-  permutation_map(kept + rest, returned, row => layout.entry(row.id))
-  prove rows_of(layout, kept + rest) == rows_of(layout, kept) + rows_of(layout, rest)
 }
 
 pub proof fn each_is_there_once(rows: [Returned], row: Returned) {

@@ -76,8 +76,6 @@ proof fn held_around(latest: Latest, start: Int, at: Int) {
       + latest.held_from(at + 1)
 
   present_splits(latest.held[start..], latest.seen[start..], at + 1 - start)
-  prove latest.held[start..][..at + 1 - start] == latest.held[start..at + 1]
-  prove latest.seen[start..][..at + 1 - start] == latest.seen[start..at + 1]
 }
 
 proof fn one_less_is_held(before: Latest, after: Latest, at: Int, start: Int) {
@@ -89,7 +87,6 @@ proof fn one_less_is_held(before: Latest, after: Latest, at: Int, start: Int) {
   held_around(before, start, at)
   held_around(after, start, at)
   prove after.held[start..at] == before.held[start..at]
-  prove after.held[at + 1..] == before.held[at + 1..]
 }
 
 proof fn first_in_queue_is_oldest(latest: Latest, id: Size, bound: Bound) {
@@ -101,12 +98,6 @@ proof fn first_in_queue_is_oldest(latest: Latest, id: Size, bound: Bound) {
       and queue.items().first() is some(first)
       and latest.held.get(first) is some(some(_)) {
     latest.is_oldest(first, latest.space.entries[id], bound)
-  }
-
-  prove every other, row in latest.space.entries {
-    latest.space.is_in_pool(other, pool) == shares(row, latest.space.entries[id], bound)
-  } by {
-    room.pool_members(latest.space, id, bound, other)
   }
 }
 
@@ -124,10 +115,6 @@ proof fn dequeued_row_is_tracked(before: Latest, after: Latest, pool: Int) {
 
   require after.held == before.held.with_item_at(before.queues[pool].items()[0], none)
   claim after.is_queued()
-
-  prove every other, queue in after.queues { after.is_queue_of(queue.items(), other) } by {
-    prove before.is_queue_of(before.queues[other].items(), other)
-  }
 }
 
 proof fn queued_row_is_tracked(before: Latest, after: Latest, id: Size) {
@@ -146,7 +133,6 @@ proof fn queued_row_is_tracked(before: Latest, after: Latest, id: Size) {
 
   claim after.is_tracked()
 
-  prove after.held_from(0) == before.held_from(0) + [before.space.entries[id]]
   prove every pool, queue in after.queues { after.is_queue_of(queue.items(), pool) } by {
     prove before.is_queue_of(before.queues[pool].items(), pool)
   }
@@ -183,15 +169,9 @@ proof fn held_after_admitting(
   )
   claim after.held_from(start).size + lost.size == before.held_from(start).size + 1
 
-  end = before.held.size
-  held_around(after, start, end)
-  prove after.seen[start..end] == before.seen[start..]
   if pushed_out is some(at) and at >= start {
     between = Latest { ..before, held: before.held.with_item_at(at, none) }
     one_less_is_held(before, between, at, start)
-    prove after.held[start..end] == between.held[start..]
-  } else {
-    prove after.held[start..end] == before.held[start..]
   }
 }
 
@@ -249,12 +229,10 @@ proof fn row_stays_out(
       shape.same_pool(now, row, newest, full)
       shape.same_limit(common, row, newest, full)
     } else {
-      prove used(was, newest, full) == common.most(newest, full)
       swap_keeps_out(common, was, now, before.seen[oldest], newest, full, row)
     }
   } else {
     prove not common.admits(was, row)
-    shape.fewer_use_less(was, now, row)
   }
 }
 
@@ -282,12 +260,10 @@ proof fn swap_keeps_out(
   require used(was, gained, full) == common.most(gained, full), not common.admits(was, row)
   claim not common.admits(now, row)
 
-  prove used(now + [lost], row, :copies) == used(was + [gained], row, :copies)
   prove used(now + [lost], row, :quota) == used(was + [gained], row, :quota)
   prove used(now + [lost], row, :places) == used(was + [gained], row, :places)
 
   shape.same_pool(was, row, gained, full)
-  shape.same_limit(common, row, gained, full)
 }
 
 proof fn present_counts(held: [Size?], seen: [Entry], row: Entry) {
@@ -308,7 +284,6 @@ proof fn holds_the_most(latest: Latest, start: Int) {
 
   (common, chosen, rows) = (latest.space.shape, latest.held_from(start), latest.seen[start..])
   present_splits(latest.held, latest.seen, start)
-  prove verdict.is_within(chosen, latest.space.held)
   shape.fewer_fit(common, chosen, latest.space.held)
   prove every row in chosen { chosen.count_of(row) <= rows.count_of(row) } by {
     present_counts(latest.held[start..], rows, row)
@@ -318,7 +293,6 @@ proof fn holds_the_most(latest: Latest, start: Int) {
     if latest.held[at] is none { not common.admits(chosen, latest.seen[at]) }
   } by {
     held_around(latest, start, at)
-    prove not common.admits(latest.held_from(at + 1), latest.seen[at])
   }
 
   prove every row in rows {

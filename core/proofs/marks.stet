@@ -71,12 +71,9 @@ proof fn marks_split_the_rows<T: Exact>(rows: [T], marks: [Size], marked: [T]) {
 
   unmarked_are_at_gaps(rows, marks)
   all = gaps(rows.size, marks) + marks
-  prove every at: Size { all.count_of(at) == Int(at < rows.size) } by {
-    nearest.rising_has_each_once(gaps(rows.size, marks), at)
-  }
+  prove every at: Size { all.count_of(at) == Int(at < rows.size) }
 
   nearest.each_position_is_a_range(all, rows.size)
-  prove every at in all { at < rows.size }
   permutation_map(all, nearest.positions_below(rows.size), at => rows[at])
   prove identical(nearest.positions_below(rows.size).map(at => rows[at]), rows)
   prove identical(all.map(at => rows[at]), unmarked(rows, marks) + marked)
@@ -133,21 +130,13 @@ pub proof fn shown_repair_marks_difference<Row: Copy + Owned>(
   prove every at: Size {
     kept.has(at) == (at < returned.size and not report.taken_out().has(at))
   } by {
-    count_of_positive(kept, at)
     count_of_positive(report.taken_out(), at)
   }
 
   same_members_sorted(kept, gaps(returned.size, report.taken_out()), (a, b) => a < b)
   unmarked_are_at_gaps(returned, report.taken_out())
-  prove every at, pick in repair.answer {
-    report.put_in().has(at) == (pick.origin is not :kept(_))
-  } by {
-    count_of_positive(report.put_in(), at)
-  }
 
   unmarked_are_kept(repair.answer, report.nearest, report.put_in(), returned)
-  prove has_no_repeats(report.taken_out())
-  prove has_no_repeats(report.put_in())
   prove identical(unmarked(returned, report.taken_out()), unmarked(report.nearest, report.put_in()))
 }
 

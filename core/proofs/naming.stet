@@ -35,12 +35,9 @@ proof fn name_an_answer<Row: Key + Copy + Owned>(
   prove every entry in answer {
     entry.id < query.distinct.size and query.entry_of(query.distinct[entry.id]) == entry
   } by {
-    shape.used_counts(answer, entry)
     shape.used_counts(common.rows, entry)
     prove common.rows.has(entry)
   }
-
-  prove query.numbered(query.named(answer)) == answer
 
   number_an_answer(query, common, query.named(answer))
 }
@@ -61,7 +58,6 @@ proof fn same_copies<Row: Key + Copy + Owned>(
     }
   } by {
     name_an_answer(query, common, answer)
-    numbering_keeps_counts(query, query.named(answer), row)
   }
 }
 
@@ -74,14 +70,12 @@ proof fn same_places<Row: Key + Copy + Owned>(query: Query<Row>, common: Shape, 
     if common.is_legal(answer) and answer.get(at) == entry { query.can_stand_at(row, at) }
   } by {
     name_an_answer(query, common, answer)
-    prove query.named(answer).get(at) == row
   }
 
   prove every answer: List<Row> {
     if query.is_obtainable(answer) and answer.get(at) == row { common.can_stand_at(entry, at) }
   } by {
     number_an_answer(query, common, answer)
-    prove query.numbered(answer).get(at) == entry
   }
 }
 
@@ -108,14 +102,12 @@ proof fn counted_standing_is_true<Row: Key + Copy + Owned>(
   shape.fewest_copies_is_least(common, entry)
   shape.most_copies_is_greatest(common, entry)
   same_copies(query, common, row, standing.at_least)
-  same_copies(query, common, row, standing.at_most)
   prove every answer: List<Row> {
     if query.is_obtainable(answer) {
       standing.at_least <= answer.count_of(row) <= standing.at_most
     }
   } by {
     number_an_answer(query, common, answer)
-    numbering_keeps_counts(query, answer, row)
   }
 
   prove every at: Size {

@@ -52,8 +52,6 @@ proof fn number_an_ordering<Row: Key + Copy + Owned>(query: Query<Row>, ordering
 
   numbered = query.numbered(ordering)
   permutation_map(ordering, query.rows(), row => query.entry_of(row))
-  permutation_size(ordering, query.rows())
-  prove query.all_qualify(ordering)
   numbering_keeps_the_answer(query, ordering)
   prove verdict.is_ordering(numbered, query.numbered(query.rows()))
 }
@@ -69,12 +67,7 @@ proof fn name_an_ordering<Row: Key + Copy + Owned>(
   claim query.is_obtainable(answer)
 
   entries = query.numbered(query.rows())
-  permutation_size(ordering, entries)
   prove every entry in entries {
-    entry.id < query.distinct.size and query.entry_of(query.distinct[entry.id]) == entry
-  }
-
-  prove every entry in ordering {
     entry.id < query.distinct.size and query.entry_of(query.distinct[entry.id]) == entry
   }
 
@@ -82,9 +75,7 @@ proof fn name_an_ordering<Row: Key + Copy + Owned>(
   prove query.numbered(named) == ordering
   prove query.all_qualify(named)
   prove every row in named + query.rows() { named.count_of(row) == query.rows().count_of(row) } by {
-    numbering_keeps_counts(query, named, row)
     numbering_keeps_counts(query, query.rows(), row)
-    permutation_count_of(ordering, entries, query.entry_of(row))
   }
 
   numbering_keeps_the_answer(query, named)
@@ -117,7 +108,6 @@ proof fn numbering_keeps_the_cap<Row: Key + Copy + Owned>(query: Query<Row>, ord
   if ordering.last() is some(last) {
     front = ordering[..ordering.size - 1]
     numbering_keeps_the_cap(query, front)
-    prove query.numbered(ordering) == query.numbered(front) + [query.entry_of(last)]
     prove front.count(row => query.is_same_group(row, last))
       == verdict.in_group(query.numbered(front), query.group_of(last))
   }
@@ -126,8 +116,5 @@ proof fn numbering_keeps_the_cap<Row: Key + Copy + Owned>(query: Query<Row>, ord
 proof fn ids_are_of_qualifying_rows<Row: Key + Copy + Owned>(query: Query<Row>, row: Row) {
   claim query.ids.has(row) == query.rows().has(row)
 
-  if query.ids.get(row) is some(id) {
-    prove query.qualifying.has(id)
-    if query.qualifying.find(id) is some(at) { prove query.rows()[at] == row }
-  }
+  if query.ids.get(row) is some(id) { prove query.qualifying.has(id) }
 }

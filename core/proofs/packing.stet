@@ -73,8 +73,6 @@ pub proof fn part_of_an_answer(shape: Shape, answer: [Entry], positions: [Size],
     every index, at in positions { answer.get(at) == rows[index] }
   claim shape.fits(rows) and verdict.is_by_rank(rows)
 
-  prove every at, row in answer { row.cell.rank == verdict.ranks(shape.sample)[at] }
-  prove verdict.is_by_rank(answer)
   prove every row in rows { rows.count_of(row) <= answer.count_of(row) } by {
     picked_are_within(answer, positions, rows, row)
   }
@@ -91,6 +89,5 @@ proof fn picked_are_within(answer: [Entry], positions: [Size], rows: [Entry], ro
 
   if positions.last() is some(at) {
     picked_are_within(answer[..at], positions[..positions.size - 1], rows[..rows.size - 1], row)
-    prove answer == answer[..at] + [answer[at]] + answer[at + 1..]
   }
 }

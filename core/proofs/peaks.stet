@@ -35,30 +35,7 @@ proof fn doubles_further(from: Int, to: Int) {
   decreases to - from
   claim doubles_to(from, 2 * to)
 
-  if from < to { doubles_further(2 * from, to) } else { prove doubles_to(2 * from, 2 * to) }
-}
-
-proof fn one_step_raises_the_rest(
-  before: [Span],
-  after: [Span],
-  start: Int,
-  amount: Int,
-  end: Int,
-) {
-  spec leaves = before.size / 2
-
-  require after.size == before.size, 0 <= start, 0 <= end <= leaves
-  require every leaf in leaves..before.size {
-    after[leaf].total == before[leaf].total + if leaf == leaves + start { amount } else { 0 }
-  }
-
-  decreases end
-
-  claim total_before(after, end) == total_before(before, end) + if end > start { amount } else { 0 }
-
-  if end > 0 {
-    one_step_raises_the_rest(before, after, start, amount, end - 1)
-  }
+  if from < to { doubles_further(2 * from, to) }
 }
 
 // The position of the first leaf below a span. `level` is the first span that's as deep as it.
@@ -88,9 +65,7 @@ proof fn span_covers_its_leaves(spans: [Span], at: Int, level: Int) {
 
   claim covers(spans, spans[at], first_leaf(at, level, leaves), first_leaf(at + 1, level, leaves))
 
-  prove is_up_to_date(spans, at)
   if level < leaves {
-    prove 2 * level <= leaves
     span_covers_its_leaves(spans, 2 * at, 2 * level)
     span_covers_its_leaves(spans, 2 * at + 1, 2 * level)
   }

@@ -33,7 +33,6 @@ proof fn legal_is_agreeing(shape: Shape, answer: [Entry]) {
     used_counts(answer, row)
     used_counts(shape.rows, row)
     used_counts(shape.survivors, row)
-    used_counts(shape.sample, row)
   }
 }
 

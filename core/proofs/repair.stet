@@ -32,14 +32,6 @@ proof fn nothing_else_is_tried(returned: [Size?], kept: [Returned], is_kept: [Bo
   require in_order.is_increasing(kept), marks_positions(is_kept, kept)
   require every row in kept { returned.get(row.at) == some(some(row.id)) }
   claim has_tried(kept, returned, is_kept, 0)
-
-  prove every row: Returned {
-    kept.count_of(row)
-      == Int(returned.get(row.at) == some(some(row.id)) and (is_kept.get(row.at) else false))
-  } by {
-    in_order.each_is_there_once(kept, row)
-    prove (is_kept.get(row.at) else false) == any other in kept { other.at == row.at }
-  }
 }
 
 proof fn all_were_tried(
@@ -57,12 +49,9 @@ proof fn all_were_tried(
   claim layout.shape.is_maximal(matched, rows_of(layout, offered))
   claim matched.size == layout.shape.capacity(rows_of(layout, offered))
 
-  prove every row in tried + offered { tried.count_of(row) == offered.count_of(row) } by {
-    in_order.each_is_there_once(offered, row)
-  }
+  prove every row in tried + offered { tried.count_of(row) == offered.count_of(row) }
 
   permutation_map(tried, offered, row => layout.entry(row.id))
-  prove layout.shape.is_maximal(matched, rows_of(layout, offered))
   shape.capacity_is_most(layout.shape, matched, rows_of(layout, offered))
 }
 
@@ -152,8 +141,6 @@ proof fn merge_added(
   require index < kept.size, next < waiting.size, waiting[next].origin is not :kept(_)
   require rank_of(layout, waiting[next]) <= rank_of(layout, kept[index])
   claim is_merge_of(layout, answer + [waiting[next]], kept, index, waiting, next + 1)
-
-  prove waiting[..next + 1] == waiting[..next] + [waiting[next]]
 }
 
 proof fn merge_kept(
@@ -168,8 +155,6 @@ proof fn merge_kept(
   require index < kept.size,
     next == waiting.size or rank_of(layout, kept[index]) <= rank_of(layout, waiting[next])
   claim is_merge_of(layout, answer + [kept[index]], kept, index + 1, waiting, next)
-
-  prove kept[..index + 1] == kept[..index] + [kept[index]]
 }
 
 proof fn merge_the_rest(
@@ -187,10 +172,6 @@ proof fn merge_the_rest(
   claim kept_at(answer + waiting[next..]) == kept.map(row => row.at)
 
   prove are_by_rank(layout, answer + waiting[next..])
-  prove waiting == waiting[..next] + waiting[next..]
-
-  positions_of_kept(kept)
-  positions_of_added(waiting[next..])
 }
 
 proof fn positions_of_kept(kept: [Returned]) {
@@ -224,7 +205,6 @@ proof fn arranged_is_legal(layout: Layout, kept: [Returned], added: [Pick], answ
   permutation_map(answer, picks_of(kept) + added, pick => layout.entry(pick.id))
   prove entries_of(layout, picks_of(kept) + added) == held
   permutation_size(entries_of(layout, answer), held)
-  shape.fewer_fit(layout.shape, entries_of(layout, answer), held)
   shape.full_and_sorted_is_legal(layout.shape, entries_of(layout, answer))
 }
 
@@ -276,7 +256,6 @@ proof fn same_picks_same_positions(a: [Pick], b: [Pick]) {
     misplaced_at(a).count_of(at) == misplaced_at(b).count_of(at)
   } by {
     count_misplaced(a, at)
-    count_misplaced(b, at)
   }
 }
 
@@ -308,7 +287,6 @@ pub proof fn each_position_is_a_range(positions: [Size], size: Int) {
   prove every at in positions + positions_below(size) {
     positions_below(size).count_of(at) == Int(at < size)
   } by {
-    rising_has_each_once(positions_below(size), at)
     prove at >= size or positions_below(size)[at] == at
   }
 
@@ -336,18 +314,5 @@ proof fn arranged_is_rightly_called(
     is_rightly_called(layout, pick, offered, entries_of(layout, answer))
   }
 
-  permutation_map(answer, picks_of(kept) + moved + missing, pick => layout.entry(pick.id))
   prove entries_of(layout, picks_of(kept) + moved + missing) == held
-  prove every pick in missing {
-    is_rightly_called(layout, pick, offered, entries_of(layout, answer))
-  } by {
-    permutation_count_of(entries_of(layout, answer), held, layout.entry(pick.id))
-    count_of_positive(offered, layout.entry(pick.id))
-  }
-
-  permutation_all(
-    answer,
-    picks_of(kept) + moved + missing,
-    pick => is_rightly_called(layout, pick, offered, entries_of(layout, answer)),
-  )
 }

@@ -47,7 +47,6 @@ proof fn more_of_a_rival(a: [Entry], b: [Entry], row: Entry, outer: Bound, inner
   }
 
   (rest_a, rest_b) = (outside(a, row, inner), outside(b, row, inner))
-  outside_used(a, row, inner, row, outer)
   outside_used(b, row, inner, row, outer)
   more_in_an_inner_pool(rest_a, rest_b, row, outer, inner)
   prove every other in rest_a {
@@ -65,7 +64,6 @@ proof fn full_answer_has_enough(shape: Shape, answer: [Entry], row: Entry) {
   require shape.fits(answer), answer.size == shape.sample.size
   claim answer.count_of(row) >= shape.fewest_copies(row)
 
-  used_counts(answer, row)
   every_tie_is_full(shape, answer, row)
   if used(answer, row, :quota) - used(answer, row, :copies)
       > used(shape.rows, row, :quota) - used(shape.rows, row, :copies) {
@@ -88,7 +86,6 @@ proof fn copies_can_be_swapped_out(shape: Shape, answer: [Entry], row: Entry) {
     completed_is_legal(shape, answer, row)
   } else if answer.find(row) is some(at) {
     rest = answer.without(at)
-    prove is_permutation(rest + [row], answer)
     fewer_fit(shape, rest, answer)
     fewer_fit(shape, rest + [row], answer)
     a_rival_is_admitted(shape, rest, row)
@@ -149,11 +146,6 @@ pub proof fn same_room(shape: Shape, rows: [Entry], a: Entry, b: Entry) {
     used(rows, a, :places) == used(rows, b, :places)
       and shape.most(a, :places) == shape.most(b, :places)
   }
-
-  same_pool(rows, a, b, :quota)
-  same_pool(rows, a, b, :places)
-  same_limit(shape, a, b, :quota)
-  same_limit(shape, a, b, :places)
 }
 
 pub proof fn most_copies_is_greatest(shape: Shape, row: Entry) {
@@ -173,7 +165,6 @@ pub proof fn no_more_copies_fit(shape: Shape, rows: [Entry], row: Entry) {
   require shape.fits(rows)
   claim rows.count_of(row) <= shape.most_copies(row)
 
-  used_counts(rows, row)
   pools_nest(rows, row)
 }
 
@@ -184,7 +175,6 @@ proof fn copies_can_be_added(shape: Shape, copies: [Entry], row: Entry) {
   claim shape.some_answer_has(row, shape.most_copies(row))
 
   used_counts(copies, row)
-  pools_nest(copies, row)
   if shape.admits(copies, row) {
     admitted_row_fits(shape, copies, row)
     copies_can_be_added(shape, copies + [row], row)
@@ -209,20 +199,15 @@ pub proof fn stands_at_its_places(shape: Shape, row: Entry, at: Int) {
     }
   } by {
     no_more_copies_fit(shape, answer, row)
-    prove verdict.ranks(answer)[at] == verdict.ranks(shape.sample)[at]
   }
 
   if shape.most_copies(row) > 0 and shape.is_place_of(row, at) {
-    admitted_row_fits(shape, [], row)
     completed_is_legal(shape, [row], row)
     answer = shape.completed([row])
     if answer.find(row) is some(from) {
-      prove verdict.ranks(answer)[at] == verdict.ranks(shape.sample)[at]
       swapped = answer.with_item_at(from, answer[at]).with_item_at(at, row)
-      prove is_permutation(swapped, answer)
       fewer_fit(shape, swapped, answer)
       prove verdict.ranks(swapped) == verdict.ranks(answer)
-      prove shape.is_legal(swapped) and swapped.get(at) == row
     }
   }
 }
