@@ -69,12 +69,41 @@ Positions count from 0. The nearest answer has the fewest missing and surplus ro
 Each call takes O(n log n) time, however large a tie is. Checking a million rows takes about two seconds.
 
 ## What's proved
-These hold for any rows, once they've been numbered by their identity, rank and group (core/verdict.stet):
-- Every answer that some ordering of the ties gives is accepted, and no other is.
+These hold for any number of rows. The claims are in ties.stet and proved.stet, and are in terms of the caller's rows, keys and groups.
+
+**The verdict**
+- `accepts`, `verify` and `is_legal` accept every answer that some ordering of the ties gives, and no other. Duplicates count as many times as they appear. `accepts` never panics.
+- That holds whatever order the calls come in. A sort key only breaks the ties of the earlier ones, the cap comes before the offset and the limit, and a second offset or limit replaces the first.
+- A float key is refused just if one of its values is a NaN.
+
+**The standings**
+- Each qualifying row is listed once, in sorted order, with its number of copies.
+- Every legal answer has from `at_least` to `at_most` copies of it, and each of those bounds is met by some legal answer. So it's required just if every legal answer has it, and excluded just if none does.
+- It can stand at each of its `places`, and nowhere else.
+
+**The report**
+- The nearest answer is legal. No legal answer has fewer missing or surplus rows, and none with as few has fewer misplaced ones.
+- The marks are the whole difference: each is on the row that it names, no row has two, and the unmarked rows are the same on both sides. A legal answer gets no marks, and an illegal one gets some.
+- A misplaced row's `places` are just those where it can stand.
+- If a missing row is called required, every legal answer has more copies of it than were returned. If it isn't, some legal answer has fewer copies than the nearest one.
+
+**The harms,** which would catch a mistake in the meaning of "legal". The first is about the caller's rows. The others are about rows that have been numbered by identity, rank and group (core/proofs/harms.stet).
+- An accepted page of top scores is as long as it should be, has no row too often, and has every copy of each row that's better than one of its own.
 - No row is accepted more times than it qualifies, and a query that cuts nothing has to return every copy.
 - If a row is returned, so is every copy of a strictly better one, unless the offset may have skipped it, or its group has more rows that are at least as good than the cap allows.
 - An accepted answer is sorted, and is within the limit and each group's cap.
 
-That the nearest answer is legal is checked on every call.
+### Where the proofs stop
+- The code is generic, and Stet proves it for the types and functions that this project gives it. The rows there are numbers and records, and the keys are numbers, floats, text and optional numbers. Your own types run the same code, but aren't proved again.
+- A key or a group has to depend on its row alone.
+- The proofs are about calls that return. That calls other than `accepts` don't panic, and that any call ends, is only tested, on up to a million rows (test/large.stet). Time and memory are measured by hand.
 
-The rest is only tested: numbering your rows by their keys and groups, the standings, that no legal answer is nearer, the marks and the printed report. The verdict, the standings and the marks are compared with a model that tries every ordering of the ties, on thousands of small queries and on random ones of up to nine rows.
+### Checked on every call
+`check` also passes its nearest answer to the verdict, and panics if that rejects it. A negative cap, offset or limit panics, and so does a second cap.
+
+### Only tested
+- The reason for each surplus row, and how many of a row's missing copies are called required.
+- Which of several equally near answers is given, and the order of tied rows in the standings.
+- The position in `NotANumber`, the report that `verify` fails with, and all printed text.
+
+The verdict, the standings and the marks are also compared with a model that tries every ordering of the ties. It runs on thousands of small queries, on random ones of up to nine rows, and on ones of up to six rows with any keys and groups. The random ones are built by calls in a shuffled order. A second model, which counts, checks the reports on up to 300 rows.
