@@ -219,7 +219,7 @@ proof fn arranged_accounts_for(
   require in_order.is_increasing(kept),
     marks_positions(is_kept, kept),
     is_kept.size == returned.size
-  require is_sorted_out(moved, repair.rejects, is_kept, returned.size)
+  require returned.size <= 1 << 48, is_sorted_out(moved, repair.rejects, is_kept, returned.size)
   require every row in kept { returned.get(row.at) == some(some(row.id)) }
   require every pick in moved {
     pick.origin is :misplaced(at) and returned.get(at) == some(some(pick.id))
