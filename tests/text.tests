@@ -1,4 +1,7 @@
+import random
 import ties { NotANumber, Places, Query, Report }
+import ./counting_model
+import ./model { Row }
 
 fn by_tens(rows: [Int]) -> Query<Int> { Query.of(rows).order_by(n => n / 10) }
 
@@ -53,6 +56,50 @@ test "long runs of unmarked rows are left out" {
        502  #502
             ...
     """
+}
+
+test "any listing has every mark, and the two rows on each side of it" (seed: u32) {
+  var rng = random.new(seed)
+  world = counting_model.large_world(edit rng)
+  var returned = world.run(world.sorted(world.rows))
+  for _ in 0..=rng.below(20) { returned = world.damage(returned, edit rng) }
+
+  report = world.query().check(returned)
+  expect "{report}".lines().map(line => line.words().list().join(" ")) == unaligned_lines(report)
+}
+
+// What a report should say, with one space between words.
+fn unaligned_lines(report: Report<Row>) -> List<Text> {
+  if report.is_legal { return ["legal"] }
+
+  counts = "{report.missing.size} missing, {report.surplus.size} surplus"
+  var lines: List<Text> = [
+    "illegal: {counts}, {report.misplaced.size} misplaced. The nearest legal answer:",
+  ]
+  marked = report.missing.map(it => it.nearest_at) + report.misplaced.map(it => it.nearest_at)
+  for at, row in report.nearest {
+    if report.missing.first_where(it => it.nearest_at == at) is some(it) {
+      why = if it.is_required {
+        "every legal answer has it"
+      } else {
+        "a row that ties with it would also do"
+      }
+
+      lines.push("+ {at} {row} missing: {why}")
+    } else if report.misplaced.first_where(it => it.nearest_at == at) is some(it) {
+      (first, last) = (it.places.start, it.places.end - 1)
+      choice = if first == last { "" } else { ", and may stand at {first} to {last}" }
+      lines.push("~ {at} {row} misplaced: returned out of order at {it.returned_at}{choice}")
+    } else if marked.any(mark => (mark - at).abs() <= 2) {
+      lines.push("{at} {row}")
+    } else if lines[lines.size - 1] != "..." {
+      lines.push("...")
+    }
+  }
+
+  lines + report.surplus.map(it => {
+    "- {it.row} surplus: returned at {it.returned_at}, but {it.reason.explanation}"
+  })
 }
 
 test "a row's text can't break the listing" {
