@@ -107,6 +107,12 @@ test "a row's text can't break the listing" {
   expect "{report}".lines().size == 2
 }
 
+test "one long row doesn't lengthen the other lines" {
+  rows = List.filled_by(1000, n => "row {n}")
+  report = Query.of(rows).check(["x".repeat(10_000)])
+  expect "{report}".size < 100_000
+}
+
 test "verify fails with the report, and only for illegal rows" {
   query = by_tens([10, 11, 20]).limit(2)
   query.verify([11, 10])
