@@ -113,6 +113,25 @@ test "one long row doesn't lengthen the other lines" {
   expect "{report}".size < 100_000
 }
 
+test "a report's size is in proportion to its rows, however they differ in length" (seed: u32) {
+  var rng = random.new(seed)
+
+  // These take one column, two columns and none, and the last has to be replaced.
+  pieces = ["x", "漢", "\u{301}", "\n"]
+  rows = List.filled_by(1 + rng.below(100), _ => {
+    size = if rng.below(20) == 0 { 1 << rng.below(14) } else { rng.below(10) }
+    pieces[rng.below(4)].repeat(size)
+  })
+
+  var returned = rows.filter(_ => rng.below(2) == 0)
+  rng.shuffle(edit returned)
+  report = Query.of(rows[rng.below(rows.size)..]).order_by(row => row.size).check(returned)
+
+  // A replaced byte takes three, and 250 leaves room for a line's position, padding and note.
+  listed = report.nearest + report.surplus.map(it => it.row)
+  expect "{report}".size <= 100 + listed.sum(row => 3 * row.size + 250)
+}
+
 test "verify fails with the report, and only for illegal rows" {
   query = by_tens([10, 11, 20]).limit(2)
   query.verify([11, 10])
