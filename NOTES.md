@@ -22,3 +22,4 @@
 - A negative cap, offset or limit is the caller's mistake, and panics. So does a second cap, since the answer would depend on which came first. A second offset or limit replaces the first.
 - Float keys tie only if they're equal, with no tolerance. 0.0 and -0.0 tie.
 - A printed report shows two unmarked rows on each side of a mark, and "..." for the others. Surplus rows come last.
+- A printed report lines up its notes, except after a row of more than 120 columns, which is still printed whole. A control character or a direction mark in a row prints as U+FFFD.

@@ -2,6 +2,7 @@
 
 part proofs/marks
 
+import printf
 import unicode
 import ./layout { Layout, Places }
 import ./nearest { Pick, Reason, Repair }
@@ -121,15 +122,15 @@ pub fn Report.describe(self, show: fn(Row) -> Text) -> Text {
     marks[it.nearest_at] = misplaced_mark(it.returned_at, it.places)
   }
 
-  var lines = List<List<Text>>(), is_skipping = false
+  var lines = List<Line>(), is_skipping = false
   for at, row in @nearest {
     is_shown = any near in max(at - context, 0)..=at + context { marks.has(near) }
     if marks.get(at) is some(mark) {
-      lines.push([mark.sign, "{at}", show(row), mark.note])
+      lines.push(Line { sign: mark.sign, at: "{at}", row: show(row), note: mark.note })
     } else if is_shown {
-      lines.push(["", "{at}", show(row)])
+      lines.push(Line { at: "{at}", row: show(row) })
     } else if not is_skipping {
-      lines.push(["", "", "..."])
+      lines.push(Line { row: "..." })
     }
 
     is_skipping = not is_shown
@@ -137,12 +138,36 @@ pub fn Report.describe(self, show: fn(Row) -> Text) -> Text {
 
   for it in @surplus {
     note = "surplus: returned at {it.returned_at}, but {it.reason.explanation}"
-    lines.push(["-", "", show(it.row), note])
+    lines.push(Line { sign: "-", row: show(it.row), note })
   }
 
   counts = "{@missing.size} missing, {@surplus.size} surplus, {@misplaced.size} misplaced"
-  listing = unicode.format_table(lines, [:left, :right])
-  "illegal: {counts}. The nearest legal answer:\n{listing.trim_end()}"
+  "illegal: {counts}. The nearest legal answer:\n{align(lines)}"
+}
+
+data Line { sign: Text = " ", at: Text = "", row: Text, note: Text = "" }
+
+// A wider row just pushes its own note to the right. If the notes all lined up after it, every line
+// would be as long as the longest row.
+const widest_aligned_row = 120
+
+fn align(take lines: List<Line>) -> Text {
+  var at_width = 0, row_width = 0
+  for edit line in lines {
+    line.row = printf.replace_control_chars(line.row)
+    at_width = max(at_width, line.at.size)
+    width = unicode.display_width(line.row)
+    if width <= widest_aligned_row { row_width = max(row_width, width) }
+  }
+
+  var listing = ""
+  for line in lines {
+    if not listing.is_empty() { listing.push('\n') }
+    row = unicode.pad_end(line.row, row_width)
+    listing.add("{line.sign}  {line.at.pad_start(at_width)}  {row}  {line.note}".trim_end())
+  }
+
+  listing
 }
 
 data Mark { sign: Text, note: Text }

@@ -21,6 +21,10 @@ fn main() {
   check("the cap and the offset ignored", capped, rows, (0, size / 2 + 500, 0))
   check("two rows, alternating", copies, rows.map(n => n % 2), (0, 0, size / 2 - 1))
 
+  // One long row mustn't be paid for on every line.
+  listing = all_tied.check([]).describe(n => if n == 0 { "x".repeat(size) } else { "{n}" })
+  if listing.size > 100 * size { panic("the listing has {listing.size} bytes") }
+
   // The offset skips half of the first tie, and the cap leaves 500 ties.
   standings = capped.standings()
   roles = Role.all.map(role => standings.count(standing => standing.role() == role))

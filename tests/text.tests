@@ -107,6 +107,19 @@ test "a row's text can't break the listing" {
   expect "{report}".lines().size == 2
 }
 
+test "the notes line up on screen, except after a row of more than 120 columns" {
+  size = each(120, 121)
+  long = "x".repeat(size)
+  lines = "{Query<Text>.of(["漢", "a\tb", long]).check([])}".lines().map(line => copy line)
+  padded = if size == 120 { 120 } else { 3 }
+  note = "missing: every legal answer has it"
+  expect lines[1..] == [
+    "+  0  漢{" ".repeat(padded - 2)}  {note}",
+    "+  1  a\u{fffd}b{" ".repeat(padded - 3)}  {note}",
+    "+  2  {long}  {note}",
+  ]
+}
+
 test "one long row doesn't lengthen the other lines" {
   rows = List.filled_by(1000, n => "row {n}")
   report = Query.of(rows).check(["x".repeat(10_000)])
