@@ -29,7 +29,17 @@ refused() {
   fi
 }
 
-refused 'order_by(_ => { next += 1; scores[next - 1] })' capture-edited
+for call in 'order_by(row => KEY)' 'order_by_optional(row => KEY, :last)' \
+  'cap_per_group(1, row => KEY)'; do
+  before=${call%KEY*}
+  after=${call#*KEY}
+  refused "$before{ next += 1; scores[next - 1] + row }$after" capture-edited
+  refused "${before}Random.below(9) + row$after" effect-not-allowed
+  refused "${before}Clock.now().ms() + row$after" effect-not-allowed
+
+  # It can still look its row up.
+  check "${before}scores[row]$after" >/dev/null || { echo "a lookup is refused: $call"; status=1; }
+done
 
 rm tmp/impure_keys.stet
 exit $status
