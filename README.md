@@ -44,6 +44,8 @@ A query sorts its rows, caps each group, skips the offset and then takes the lim
 | `.cap_per_group(cap, group)` | Keeps only the first `cap` rows of each group. |
 | `.offset(n)`, `.limit(n)` | Skips `n` rows, and returns at most `n`. |
 
+A key or a group has to depend on its row alone, since duplicates share one. So it's a `pure fn`: it can look its row up, but one that keeps a count or reads the clock doesn't compile. For `ORDER BY RANDOM()`, give no key.
+
 Keys are compared with `<`, so text goes by its bytes. To match another collation, return a key that does, such as `name.lower_ascii()`. A key with a NaN in it fails with `NotANumber`.
 
 Rows are compared whole, and can be of any type that can be a Map's key. A float can't, so for search results, use the ids as the rows and look up their scores:
@@ -95,7 +97,6 @@ These hold for any number of rows. The claims are in ties.stet and proved.stet, 
 
 ### Where the proofs stop
 - The code is generic, and Stet proves it for the types and functions that this project gives it. The rows there are numbers and records, and the keys are numbers, floats, text and optional numbers. Your own types run the same code, but aren't proved again.
-- A key or a group has to depend on its row alone.
 - The proofs are about calls that return. That calls other than `accepts` don't panic, and that any call ends, is only tested, on up to a million rows (test/large.stet). Time and memory are measured by hand.
 
 ### Checked on every call

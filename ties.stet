@@ -77,7 +77,7 @@ pub fn Query.of(rows: [Row]) -> Query<Row> {
 // Adds a sort key, which breaks the ties that the earlier ones left.
 pub fn Query.order_by<Row: Key + Copy + Owned, K: Ordered>(
   take self,
-  key: fn(Row) -> K,
+  key: pure fn(Row) -> K,
   direction: Direction = :ascending,
 ) -> Query<Row> fails NotANumber {
   spec query = old self
@@ -104,7 +104,7 @@ pub fn Query.order_by<Row: Key + Copy + Owned, K: Ordered>(
 // go, so `nulls` has no default.
 pub fn Query.order_by_optional<Row: Key + Copy + Owned, K: Ordered>(
   take self,
-  key: fn(Row) -> K?,
+  key: pure fn(Row) -> K?,
   nulls: Nulls,
   direction: Direction = :ascending,
 ) -> Query<Row> fails NotANumber {
@@ -137,7 +137,7 @@ pub fn Query.order_by_optional<Row: Key + Copy + Owned, K: Ordered>(
 pub fn Query.cap_per_group<Row: Key + Copy + Owned, Group: Key + Copy>(
   take self,
   cap: Count,
-  group: fn(Row) -> Group,
+  group: pure fn(Row) -> Group,
 ) -> Query<Row> {
   spec query = old self
 
