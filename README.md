@@ -76,7 +76,7 @@ These hold for any number of rows. The claims are in ties.stet and proved.stet, 
 **The verdict**
 - `accepts`, `verify` and `is_legal` accept every answer that some ordering of the ties gives, and no other. Duplicates count as many times as they appear. `accepts` never panics.
 - That holds whatever order the calls come in. A sort key only breaks the ties of the earlier ones, the cap comes before the offset and the limit, and a second offset or limit replaces the first.
-- A float key is refused just if one of its values is a NaN.
+- A float key is refused just if one of its values is a NaN, and `NotANumber` names the first such row.
 
 **The standings**
 - Each qualifying row is listed once, in sorted order, with its number of copies.
@@ -84,6 +84,7 @@ These hold for any number of rows. The claims are in ties.stet and proved.stet, 
 - It can stand at each of its `places`, and nowhere else.
 
 **The report**
+- `verify` fails with the same report that `check` gives.
 - The nearest answer is legal. No legal answer has fewer missing or surplus rows, and none with as few has fewer misplaced ones.
 - The marks are the whole difference: each is on the row that it names, no row has two, and the unmarked rows are the same on both sides. A legal answer gets no marks, and an illegal one gets some.
 - A misplaced row's `places` are just those where it can stand.
@@ -105,6 +106,6 @@ These hold for any number of rows. The claims are in ties.stet and proved.stet, 
 ### Only tested
 - The reason for each surplus row, and how many of a row's missing copies are called required.
 - Which of several equally near answers is given, and the order of tied rows in the standings.
-- The position in `NotANumber`, the report that `verify` fails with, and all printed text.
+- All printed text, and that a printed report's size is in proportion to its rows.
 
 The verdict, the standings and the marks are also compared with a model that tries every ordering of the ties. It runs on thousands of small queries, on random ones of up to nine rows, and on ones of up to six rows with any keys and groups. The random ones are built by calls in a shuffled order. A second model, which counts, checks the reports on up to 300 rows.

@@ -35,7 +35,8 @@ pub fn Standing.role(self) -> Role {
   if @at_least > 0 { :required } else if @at_most > 0 { :optional } else { :excluded }
 }
 
-// A sort key is a NaN, or has one in it, so the rows have no order. `at` is the row's position.
+// A sort key is a NaN, or has one in it, so the rows have no order. `at` is the position of the
+// first row with such a key.
 pub data NotANumber { at: Size }
 
 NotANumber is Shown {
@@ -83,6 +84,7 @@ pub fn Query.order_by<Row: Key + Copy + Owned, K: Ordered>(
   spec query = old self
 
   claim fails == any row in query.rows() { key(row) != key(row) }
+  claim if fails NotANumber { at } { query.rows().find_where(row => key(row) != key(row)) == at }
   claim if succeeds { identical(result, Query { ..query, ranks: result.ranks }) }
   claim if succeeds {
     every a in query.rows() {
@@ -111,6 +113,7 @@ pub fn Query.order_by_optional<Row: Key + Copy + Owned, K: Ordered>(
   spec query = old self
 
   claim fails == any row in query.rows() { key(row) != key(row) }
+  claim if fails NotANumber { at } { query.rows().find_where(row => key(row) != key(row)) == at }
   claim if succeeds { identical(result, Query { ..query, ranks: result.ranks }) }
   claim if succeeds {
     every a in query.rows() {
@@ -187,6 +190,7 @@ pub fn Query.accepts(self, returned: [Row]) -> Bool {
 // Fails with the report unless the returned rows are legal. A test that calls it prints the report.
 pub fn Query.verify(self, returned: [Row]) fails Report<Row> {
   claim succeeds == @is_obtainable(returned)
+  claim if fails report { identical(report, @check(returned)) }
 
   if not @accepts(returned) { fail @check(returned) }
 }

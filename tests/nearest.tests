@@ -59,6 +59,7 @@ test "no legal answer is nearer, in larger worlds" (seed: u32) {
       report = query.check(returned)
       check_report(world, legal, returned, report)
       expect world.query().check(returned) == report
+      if not report.is_legal { expect query.verify(returned) fails report }
       expect Limits(world).least_distance(returned) == count_marks(report)
     }
   }

@@ -95,6 +95,7 @@ test "float keys tie only if they're equal, as the two zeros are" {
 test "a NaN in a sort key is refused" {
   scores = [1.0, 0.0 / 0.0]
   expect Query.of([0, 0, 1]).order_by(id => scores[id]) fails NotANumber { at: 2 }
+  expect Query.of([0, 1, 1]).order_by_optional(id => scores[id], :last) fails NotANumber { at: 1 }
   expect Query.of([1, 0]).order_by(id => (id, scores[id])) fails NotANumber { at: 0 }
 }
 
