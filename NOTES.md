@@ -17,6 +17,7 @@
 ## Other rules
 - If several legal answers are equally near, the report gives one of them, and the same one each time.
 - A misplaced row can have the same position in both answers, when it's the rows around it that it's out of order with.
+- If several reasons are true of a surplus row, it gets the first of these: it doesn't qualify, the nearest answer already has all its copies, its group is full, the offset skips it, it's past the limit, its tie is full.
 - Rows whose group is none are one group, as in SQL.
 - A cap or a limit of 0, or an offset past the end, makes the empty answer the only legal one.
 - A negative cap, offset or limit is the caller's mistake, and panics. So does a second cap, since the answer would depend on which came first. A second offset or limit replaces the first.

@@ -106,6 +106,14 @@ fn check_report(world: World, legal: [List<Row>], returned: [Row], report: Repor
   for it in report.missing {
     owed = (legal.map(answer => copies(answer, it.row)).min() else 0) - copies(returned, it.row)
     expect report.missing.count(other => other.row == it.row and other.is_required) == max(owed, 0)
+
+    // A row that isn't required can be exchanged for one that ties with it, with nothing else
+    // moved.
+    expect it.is_required or world.rows.any(other => {
+      var exchanged = copy report.nearest
+      exchanged[it.nearest_at] = other
+      other != it.row and world.is_tied(other, it.row) and legal.has(exchanged)
+    })
   }
 }
 
@@ -125,7 +133,9 @@ fn check_marks(world: World, returned: [Row], report: Report<Row>) {
   put_in = report.missing.map(it => it.nearest_at) + report.misplaced.map(it => it.nearest_at)
   expect without(returned, taken_out) == without(report.nearest, put_in)
 
-  for it in report.surplus { expect is_true_reason(world, returned, report.nearest, it) }
+  for it in report.surplus {
+    expect reason_for(world, returned, report.nearest, it.row) == it.reason
+  }
 }
 
 // The number of missing and surplus rows, and then of misplaced ones.
@@ -148,14 +158,15 @@ fn longest_common_subsequence(left: [Row], right: [Row]) -> Int {
   above[right.size]
 }
 
-fn is_true_reason(world: World, returned: [Row], nearest: [Row], surplus: Surplus<Row>) -> Bool {
-  row = surplus.row
+// The first reason that's true of a surplus row.
+fn reason_for(world: World, returned: [Row], nearest: [Row], row: Row) -> Reason? {
   better = surviving(world, other => world.is_before(other, row))
   no_worse = surviving(world, other => not world.is_before(row, other))
   group = world.group_of(row)
-  match surplus.reason {
+  copy Reason.all.first_where(reason => match reason {
     :not_qualifying => not world.rows.has(row)
-    :extra_copy => 0 < copies(world.rows, row) < copies(returned, row)
+    :extra_copy => copies(nearest, row) == copies(world.rows, row)
+      and copies(world.rows, row) < copies(returned, row)
     :over_cap => world.cap is some(cap)
       and world.rows.count(other => world.group_of(other) == group and world.is_before(other, row))
           + nearest.count(other => world.group_of(other) == group and world.is_tied(other, row))
@@ -163,7 +174,7 @@ fn is_true_reason(world: World, returned: [Row], nearest: [Row], surplus: Surplu
     :before_offset => no_worse <= world.offset
     :past_limit => world.limit is some(limit) and (limit == 0 or better >= world.offset + limit)
     :tie_is_full => nearest.any(other => world.is_tied(other, row))
-  }
+  })
 }
 
 // How many of the rows that pass a test survive the cap, if they all go first.
