@@ -93,7 +93,7 @@ These hold for any number of rows. The claims are in ties.stet and proved.stet, 
 **The harms,** which would catch a mistake in the meaning of "legal". The first is about the caller's rows. The others are about rows that have been numbered by identity, rank and group (core/proofs/harms.stet).
 - An accepted page of top scores is as long as it should be, has no row too often, and has every copy of each row that's better than one of its own.
 - No row is accepted more times than it qualifies, and a query that cuts nothing has to return every copy.
-- If a row is returned, so is every copy of a strictly better one, unless the offset may have skipped it, or its group has more rows that are at least as good than the cap allows.
+- If a row is returned, so is every copy of a strictly better one, unless its group has more rows that are at least as good than the cap allows. With an offset, this is only claimed of rows that are worse than the answer's first.
 - An accepted answer is sorted, and is within the limit and each group's cap.
 
 ### Where the proofs stop

@@ -4,8 +4,8 @@
 part of verdict
 
 // A tie never excuses leaving out a strictly better row. If a worse row was returned, so was every
-// copy of this one, unless the offset may have skipped it or its group has too many rows that are
-// at least as good.
+// copy of this one, unless its group has too many rows that are at least as good. With an offset,
+// this only covers a row that's worse than one that was returned.
 pub proof fn better_rows_are_returned(rows: [Entry], cut: Cut, answer: [Entry], row: Entry) {
   require any worse in answer { worse.cell.rank > row.cell.rank }
   require cut.offset == 0 or any better in answer { better.cell.rank < row.cell.rank }
