@@ -104,8 +104,9 @@ These hold for any number of rows. The claims are in ties.stet and proved.stet, 
 `check` also passes its nearest answer to the verdict, and panics if that rejects it. A negative cap, offset or limit panics, and so does a second cap.
 
 ### Only tested
-- The reason for each surplus row, and how many of a row's missing copies are called required.
+- The reason for each surplus row, how many of a row's missing copies are called required, and that a tied row could take the place of one that isn't.
 - Which of several equally near answers is given, and the order of tied rows in the standings.
 - All printed text, and that a printed report's size is in proportion to its rows.
+- That a key or a group that isn't pure is refused (test/impure_keys.sh).
 
 The verdict, the standings and the marks are also compared with a model that tries every ordering of the ties. It runs on thousands of small queries, on random ones of up to nine rows, and on ones of up to six rows with any keys and groups. The random ones are built by calls in a shuffled order. A second model, which counts, checks the reports on up to 300 rows.
