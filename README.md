@@ -48,7 +48,9 @@ A key or a group has to depend on its row alone, since duplicates share one. So 
 
 Keys are compared with `<`, so text goes by its bytes. To match another collation, return a key that does, such as `name.lower_ascii()`. A key with a NaN in it fails with `NotANumber`.
 
-Rows are compared whole, and can be of any type that can be a Map's key. A float can't, so for search results, use the ids as the rows and look up their scores:
+## Limits
+- **Returned rows are compared whole.** They can't leave out columns, since the sort keys and the group are worked out from the row. A query that returns only unique ids can use the ids as its rows. One that hides its sort key, so that rows of different ranks look the same, has to return the key too.
+- **A row can't hold a float.** It can be of any type that can be a Map's key. So for search results, use the ids as the rows and look up their scores. That leaves the returned scores unchecked.
 
 ```stet
 test "the two best hits" {
