@@ -1,5 +1,7 @@
 // How a row prints in a report.
+import printf
 import ties { Query }
+import unicode
 
 fn sorted(rows: [Text]) -> Query<Text> { Query.of(rows).order_by(row => row) }
 
@@ -36,4 +38,54 @@ test "an empty row shows, and a row of dots doesn't look like rows left out" {
        1  "..."
        2  "b"
     """
+}
+
+// What a report shows for a row, when that's all that it lists.
+fn printed<Row: Key + Copy + Owned + Shown>(row: Row) -> Text {
+  report = "{Query<Row>.of([row]).check([])}"
+  report.lines()[1].trim_prefix("+  0  ").trim_suffix("  missing: every legal answer has it")
+}
+
+test "text rows that differ in their spaces, tabs or line breaks never look alike" {
+  blanks = List
+    .filled_by(0x11_0000, code => code)
+    .filter_map(code => Char.of(u32(code)))
+    .filter(c => c.is_space())
+
+  // The others could be taken for an escape, a closing quote or rows left out.
+  others: List<Text> = ["", "a", `\`, "n", "x09", `u{a0}`, `u{2028}`, `"`, "..."]
+  pieces = blanks.map(c => "{c}") + others
+  var seen = Map<Text, Text>()
+  for row in pieces.flat_map(first => pieces.map(second => "{first}{second}")) {
+    expect seen.get_or_insert(on_screen(printed(row)), row) == row
+  }
+}
+
+// A reader can't tell one kind of blank from another, or see any at the end of a row.
+fn on_screen(text: Str) -> Text {
+  cells = text.char_list().map(c => {
+    if c.is_space() { " ".repeat(unicode.char_width(c)) } else { "{c}" }
+  })
+
+  cells.join("").trim_end()
+}
+
+test "text with only ASCII's blanks prints as it does inside a list" (text: Text) {
+  row = text.char_list().filter(c => Int(c) < 128 or not c.is_space()).map(c => "{c}").join("")
+  expect "[{printed(row)}]" == printf.replace_control_chars("{[row]}")
+}
+
+data Pair { name: Text, score: Int? }
+data Nickname { name: Text }
+
+Nickname is Shown {
+  fn text(self) -> Text { "\"{@name}\"" }
+}
+
+test "numbers, records and types that choose their text print as that text" (text: Text, n: Int) {
+  name = "{text}{each("", "\t", "\u{a0}", "\u{2028}")}"
+  expect printed(n) == "{n}"
+  pair = Pair { name, score: n }
+  expect printed(pair) == printf.replace_control_chars("{pair}")
+  expect printed(Nickname { name }) == printf.replace_control_chars("\"{name}\"")
 }
