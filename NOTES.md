@@ -1,7 +1,7 @@
 # Notes
 
 ## Open questions
-None.
+- **Should text escape more than a list does?** A row is to print as it does inside a list, and rows that differ in their spaces or line breaks are never to look alike. But a list leaves a no-break space looking like a plain one, and U+2028 and U+2029 would both become U+FFFD. Here the second rule wins: in a text row, Unicode's whitespace from U+00A0 up prints as an escape, such as `\u{a0}`. Nothing else is added, so a zero-width character is still invisible, U+0085 is U+FFFD like other control characters, and text inside a record prints as the record prints it.
 
 ## Rules that must always hold
 1. An answer that some ordering of the ties gives is never rejected.
@@ -11,6 +11,7 @@ None.
 5. A row is called required only if every legal answer has it, and optional only if some do and some don't. It can stand at each place that's given for it, and nowhere else.
 6. The nearest answer is legal, and no legal answer is nearer.
 7. The marks are the whole difference between what was returned and the nearest answer, so a legal answer gets none.
+8. When a report is printed by itself, text rows that differ in their spaces, tabs or line breaks never look alike.
 
 ## Other rules
 - If several legal answers are equally near, the report gives one of them, and the same one each time.
@@ -22,4 +23,4 @@ None.
 - A negative cap, offset or limit is the caller's mistake, and panics. So does a second cap, since the answer would depend on which came first. A second offset or limit replaces the first.
 - Float keys tie only if they're equal, with no tolerance. 0.0 and -0.0 tie.
 - A printed report shows two unmarked rows on each side of a mark, and "..." for the others. Surplus rows come last.
-- A printed report lines up its notes, except after a row of more than 120 columns, which is still printed whole. A control character or a direction mark in a row prints as U+FFFD.
+- A printed report lines up its notes, except after a row of more than 120 columns, which is still printed whole. Quotes and escapes count toward that width. A control character or a direction mark that hasn't been escaped prints as U+FFFD.

@@ -105,8 +105,23 @@ spec fn has_no_repeats(marks: [Size]) -> Bool {
 }
 
 pub Report<Row: Shown> is Shown {
-  fn text(self) -> Text { @describe(row => "{row}") }
+  fn text(self) -> Text { @describe(row => row_text(row)) }
 }
+
+// A row prints as it does inside a list, where text is quoted and escaped.
+fn row_text<Row: Shown>(row: Row) -> Text {
+  rows: [read Row; 1] = [row]
+  list = "{rows}"
+  text = list[1..list.size - 1]
+
+  // A row that the list doesn't quote, such as a record, keeps its own text.
+  if not text.chars.any(c => is_lookalike(c)) or text == "{row}" { return text }
+  text.chars.map(c => if is_lookalike(c) { "\\u\{{Int(c).hex(1)}}" } else { "{c}" }).join("")
+}
+
+// A space or a line break that a list doesn't escape, and that would look like another one. Those
+// before U+00A0 are the plain space and control characters.
+fn is_lookalike(c: Char) -> Bool { c >= '\u{a0}' and c.is_space() }
 
 // How many unmarked rows are shown on each side of a marked one.
 const context = 2

@@ -46,6 +46,14 @@ fn printed<Row: Key + Copy + Owned + Shown>(row: Row) -> Text {
   report.lines()[1].trim_prefix("+  0  ").trim_suffix("  missing: every legal answer has it")
 }
 
+test "the spaces and line breaks that a list leaves alone are told apart too" {
+  expect printed(Text("é\u{a0}\u{3000} \u{2028}\u{2029}")) == `"é\u{a0}\u{3000} \u{2028}\u{2029}"`
+  expect printed('\u{a0}') == `'\u{a0}'`
+
+  // This line break is a control character.
+  expect printed(Text("\u{85}")) == "\"\u{fffd}\""
+}
+
 test "text rows that differ in their spaces, tabs or line breaks never look alike" {
   blanks = List
     .filled_by(0x11_0000, code => code)

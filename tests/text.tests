@@ -110,13 +110,28 @@ test "a row's text can't break the listing" {
 test "the notes line up on screen, except after a row of more than 120 columns" {
   size = each(120, 121)
   long = "x".repeat(size)
-  lines = "{Query<Text>.of(["漢", "a\tb", long]).check([])}".lines().map(line => copy line)
+  listing = Query<Text>.of(["漢", "a\tb", long]).check([]).describe(row => row)
+  lines = listing.lines().map(line => copy line)
   padded = if size == 120 { 120 } else { 3 }
   note = "missing: every legal answer has it"
   expect lines[1..] == [
     "+  0  漢{" ".repeat(padded - 2)}  {note}",
     "+  1  a\u{fffd}b{" ".repeat(padded - 3)}  {note}",
     "+  2  {long}  {note}",
+  ]
+}
+
+test "a row's quotes and escapes count toward its 120 columns" {
+  size = each(120, 121)
+  long = "x".repeat(size - 6)
+  lines =
+    "{Query<Text>.of(["漢", "a\u{202e}b", "{long}\t"]).check([])}".lines().map(line => copy line)
+  padded = if size == 120 { 120 } else { 5 }
+  note = "missing: every legal answer has it"
+  expect lines[1..] == [
+    "+  0  \"漢\"{" ".repeat(padded - 4)}  {note}",
+    "+  1  \"a\u{fffd}b\"{" ".repeat(padded - 5)}  {note}",
+    "+  2  \"{long}\\x09\"  {note}",
   ]
 }
 
@@ -129,11 +144,11 @@ test "one long row doesn't lengthen the other lines" {
 test "a report's size is in proportion to its rows, however they differ in length" (seed: u32) {
   var rng = random.new(seed)
 
-  // These take one column, two columns and none, and the last has to be replaced.
-  pieces = ["x", "漢", "\u{301}", "\n"]
+  // These take one column, two columns and none, and the rest have to be escaped or replaced.
+  pieces = ["x", "漢", "\u{301}", "\n", "\t", "\u{a0}", "\u{202e}"]
   rows = List.filled_by(1 + rng.below(100), _ => {
     size = if rng.below(20) == 0 { 1 << rng.below(14) } else { rng.below(10) }
-    pieces[rng.below(4)].repeat(size)
+    pieces[rng.below(pieces.size)].repeat(size)
   })
 
   var returned = rows.filter(_ => rng.below(2) == 0)
@@ -142,7 +157,11 @@ test "a report's size is in proportion to its rows, however they differ in lengt
 
   // A replaced byte takes three, and 250 leaves room for a line's position, padding and note.
   listed = report.nearest + report.surplus.map(it => it.row)
-  expect "{report}".size <= 100 + listed.sum(row => 3 * row.size + 250)
+  most = 100 + listed.sum(row => 3 * row.size + 250)
+  expect report.describe(row => row).size <= most
+
+  // An escaped tab takes a fourth.
+  expect "{report}".size <= most + listed.sum(row => row.count("\t"))
 }
 
 test "verify fails with the report, and only for illegal rows" {
