@@ -25,12 +25,13 @@ test "every surplus row is listed, with its reason" {
   query = by_tens([10, 20, 21, 23, 40]).offset(1).limit(2)
   expect "{query.check([10, 20, 20, 21, 23, 40, 99])}" == """
     illegal: 0 missing, 5 surplus, 0 misplaced. The nearest legal answer:
-         ...
-    -    10   surplus: returned at 0, but the offset skips it
-    -    20   surplus: returned at 2, but it was returned more times than it qualifies
-    -    23   surplus: returned at 4, but other rows that tie with it fill its places
-    -    40   surplus: returned at 5, but it's past the limit
-    -    99   surplus: returned at 6, but it isn't a qualifying row
+       0  20
+       1  21
+    -     10  surplus: returned at 0, but the offset skips it
+    -     20  surplus: returned at 2, but it was returned more times than it qualifies
+    -     23  surplus: returned at 4, but other rows that tie with it fill its places
+    -     40  surplus: returned at 5, but it's past the limit
+    -     99  surplus: returned at 6, but it isn't a qualifying row
     """
 }
 
@@ -64,12 +65,42 @@ test "any listing has every mark, and the two rows on each side of it" (seed: u3
   var returned = world.run(world.sorted(world.rows))
   for _ in 0..=rng.below(20) { returned = world.damage(returned, edit rng) }
 
-  report = world.query().check(returned)
-  expect "{report}".lines().map(line => line.words().list().join(" ")) == unaligned_lines(report)
+  expect_listing(world.query().check(returned), returned)
+}
+
+test "a surplus row has the rows around it, wherever it and another slip are" {
+  rows = List.filled_by(12, n => Row { score: -n, team: 0, label: 0 })
+  query = Query.of(rows).order_by(row => row.score, :descending)
+  for slipped in one_slip(rows) {
+    for at in 0..=slipped.size {
+      var returned = copy slipped
+      returned.insert(at, model.stranger)
+      expect_listing(query.check(returned), returned)
+    }
+  }
+}
+
+// Every way to drop, move or repeat one of these rows.
+fn one_slip(rows: [Row]) -> List<List<Row>> {
+  var answers = List<List<Row>>()
+  for at, row in rows {
+    rest = rows[..at] + rows[at + 1..]
+    answers.push(rest)
+    for others in [rest, copy rows] {
+      for to in 0..=others.size { answers.push(others[..to] + [row] + others[to..]) }
+    }
+  }
+
+  answers
+}
+
+fn expect_listing(report: Report<Row>, returned: [Row]) {
+  lines = "{report}".lines().map(line => line.words().list().join(" "))
+  expect lines == unaligned_lines(report, returned)
 }
 
 // What a report should say, with one space between words.
-fn unaligned_lines(report: Report<Row>) -> List<Text> {
+fn unaligned_lines(report: Report<Row>, returned: [Row]) -> List<Text> {
   if report.is_legal { return ["legal"] }
 
   counts = "{report.missing.size} missing, {report.surplus.size} surplus"
@@ -77,6 +108,7 @@ fn unaligned_lines(report: Report<Row>) -> List<Text> {
     "illegal: {counts}, {report.misplaced.size} misplaced. The nearest legal answer:",
   ]
   marked = report.missing.map(it => it.nearest_at) + report.misplaced.map(it => it.nearest_at)
+  around_gaps = gaps(report, returned, marked).flat_map(gap => [gap - 2, gap - 1, gap, gap + 1])
   for at, row in report.nearest {
     if report.missing.first_where(it => it.nearest_at == at) is some(it) {
       why = if it.is_required {
@@ -90,7 +122,7 @@ fn unaligned_lines(report: Report<Row>) -> List<Text> {
       (first, last) = (it.places.start, it.places.end - 1)
       choice = if first == last { "" } else { ", and may stand at {first} to {last}" }
       lines.push("~ {at} {row} misplaced: returned out of order at {it.returned_at}{choice}")
-    } else if marked.any(mark => (mark - at).abs() <= 2) {
+    } else if marked.any(mark => (mark - at).abs() <= 2) or around_gaps.has(at) {
       lines.push("{at} {row}")
     } else if lines[lines.size - 1] != "..." {
       lines.push("...")
@@ -99,6 +131,20 @@ fn unaligned_lines(report: Report<Row>) -> List<Text> {
 
   lines + report.surplus.map(it => {
     "- {it.row} surplus: returned at {it.returned_at}, but {it.reason.explanation}"
+  })
+}
+
+// Each surplus row's gap is just after the last unmarked row that was returned before it, or else
+// at the start. `marked` has the marked positions of the nearest answer.
+fn gaps(report: Report<Row>, returned: [Row], marked: [Size]) -> List<Int> {
+  taken_out = report.surplus.map(it => it.returned_at) + report.misplaced.map(it => it.returned_at)
+
+  // The unmarked rows are the same on both sides, so these pair up.
+  in_returned = List.filled_by(returned.size, at => at).filter(at => not taken_out.has(at))
+  in_nearest = List.filled_by(report.nearest.size, at => at).filter(at => not marked.has(at))
+  report.surplus.map(it => {
+    last = in_returned.find_last_where(at => at < it.returned_at)
+    if last is some(pair) { in_nearest[pair] + 1 } else { 0 }
   })
 }
 
