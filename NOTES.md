@@ -12,6 +12,7 @@
 6. The nearest answer is legal, and no legal answer is nearer.
 7. The marks are the whole difference between what was returned and the nearest answer, so a legal answer gets none.
 8. When a report is printed by itself, text rows that differ in their spaces, tabs or line breaks never look alike.
+9. A printed report shows every mark with the rows around it, and its size stays in proportion to its rows, however many are surplus.
 
 ## Other rules
 - If several legal answers are equally near, the report gives one of them, and the same one each time.
@@ -22,5 +23,4 @@
 - A cap or a limit of 0, or an offset past the end, makes the empty answer the only legal one.
 - A negative cap, offset or limit is the caller's mistake, and panics. So does a second cap, since the answer would depend on which came first. A second offset or limit replaces the first.
 - Float keys tie only if they're equal, with no tolerance. 0.0 and -0.0 tie.
-- A printed report shows two unmarked rows on each side of a mark, and "..." for the others. Surplus rows come last.
 - A printed report lines up its notes, except after a row of more than 120 columns, which is still printed whole. Quotes and escapes count toward that width. A control character or a direction mark that hasn't been escaped prints as U+FFFD.

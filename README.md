@@ -73,6 +73,8 @@ Positions count from 0. The nearest answer has the fewest missing and surplus ro
 Each call takes O(n log n) time, however large a tie is. Checking a million rows takes about two seconds.
 
 ## Reading a report
+A report prints as "legal", or as the counts, the nearest answer and then the surplus rows. It shows two rows of the nearest answer on each side of a missing or misplaced row, and of each surplus row's gap. That gap is just after the last unmarked row that was returned before it, or at the start if there's none. No row is shown twice, and each run of hidden rows is one "...".
+
 `"{report}"` prints each row as it would inside a list. So text is quoted and escaped, as in `"a "` and `"a\nb"`, and numbers, records and types with their own text print as usual. In a text row, a no-break space and Unicode's other spaces are escaped too, as in `"a\u{a0}b"`. `report.describe(show)` prints what your function gives for each row, with no quotes.
 
 ## What's proved
@@ -111,7 +113,7 @@ These hold for any number of rows. The claims are in ties.stet and proved.stet, 
 ### Only tested
 - The reason for each surplus row, how many of a row's missing copies are called required, and that a tied row could take the place of one that isn't.
 - Which of several equally near answers is given, and the order of tied rows in the standings.
-- All printed text, that text rows with different spaces, tabs or line breaks look different, and that a printed report's size is in proportion to its rows.
+- All printed text, that text rows with different spaces, tabs or line breaks look different, that every mark is shown with the rows around it, and that a printed report's size is in proportion to its rows.
 - That a key or a group that isn't pure is refused (test/impure_keys.sh).
 
 The verdict, the standings and the marks are also compared with a model that tries every ordering of the ties. It runs on thousands of small queries, on random ones of up to nine rows, and on ones of up to six rows with any keys and groups. The random ones are built by calls in a shuffled order. A second model, which counts, checks the reports on up to 300 rows.

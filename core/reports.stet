@@ -123,7 +123,7 @@ fn row_text<Row: Shown>(row: Row) -> Text {
 // before U+00A0 are the plain space and control characters.
 fn is_lookalike(c: Char) -> Bool { c >= '\u{a0}' and c.is_space() }
 
-// How many unmarked rows are shown on each side of a marked one.
+// How many rows are shown on each side of a marked one, or of a surplus row's gap.
 const context = 2
 
 // The verdict, and for illegal rows, the nearest answer with its marks and then the surplus rows.
@@ -137,9 +137,11 @@ pub fn Report.describe(self, show: fn(Row) -> Text) -> Text {
     marks[it.nearest_at] = misplaced_mark(it.returned_at, it.places)
   }
 
+  gaps = @surplus_gaps(marks)
   var lines = List<Line>(), is_skipping = false
   for at, row in @nearest {
-    is_shown = any near in max(at - context, 0)..=at + context { marks.has(near) }
+    is_shown = (any near in max(at - context, 0)..=at + context { marks.has(near) })
+      or (any near in max(at + 1 - context, 0)..=at + context { gaps.has(near) })
     if marks.get(at) is some(mark) {
       lines.push(Line { sign: mark.sign, at: "{at}", row: show(row), note: mark.note })
     } else if is_shown {
@@ -158,6 +160,28 @@ pub fn Report.describe(self, show: fn(Row) -> Text) -> Text {
 
   counts = "{@missing.size} missing, {@surplus.size} surplus, {@misplaced.size} misplaced"
   "illegal: {counts}. The nearest legal answer:\n{align(lines)}"
+}
+
+// The gaps in the nearest answer that have a surplus row, where gap n has n rows before it. A
+// surplus row's gap is just after the last unmarked row that was returned before it, or at the
+// start if there's none.
+fn Report.surplus_gaps(self, marks: Map<Size, Mark>) -> Set<Size> {
+  surplus = Set.of(@surplus.map(it => it.returned_at))
+  misplaced = Set.of(@misplaced.map(it => it.returned_at))
+
+  // The unmarked rows are the same on both sides, so this walks the two in step.
+  var gaps = Set<Size>(), returned_at = 0
+  for gap in 0..=@nearest.size {
+    if gap > 0 and marks.has(gap - 1) { continue }
+    while surplus.has(returned_at) or misplaced.has(returned_at) {
+      if surplus.has(returned_at) { gaps.add(gap) }
+      returned_at += 1
+    }
+
+    returned_at += 1
+  }
+
+  gaps
 }
 
 data Line { sign: Text = " ", at: Text = "", row: Text, note: Text = "" }

@@ -20,6 +20,11 @@ fn main() {
   check("no ties, nothing returned", no_ties, [], (size, 0, 0))
   check("the cap and the offset ignored", capped, rows, (0, size / 2 + 500, 0))
   check("two rows, alternating", copies, rows.map(n => n % 2), (0, 0, size / 2 - 1))
+  check("every other row surplus", no_ties, rows.flat_map(n => [n, -1]), (0, size, 0))
+
+  // However many surplus rows share a gap, the rows around it are shown once.
+  lines = "{no_ties.limit(size / 2).check(rows)}".lines().size
+  if lines != size / 2 + 4 { panic("the listing has {lines} lines") }
 
   // One long row mustn't be paid for on every line.
   listing = all_tied.check([]).describe(n => if n == 0 { "x".repeat(size) } else { "{n}" })
