@@ -19,7 +19,8 @@ test "the top three, with at most two from each team" {
     .cap_per_group(2, player => player.team)
     .limit(3)
 
-  query.verify([ann, dee, cy])  // If these weren't legal, it would fail the test with a report.
+  // If these weren't legal, the test would fail with a listing like the one below.
+  expect "{query.check([ann, dee, cy])}" == "legal"
 
   expect query.check([ann, bob, cy]).describe(player => player.name) == """
     illegal: 1 missing, 1 surplus, 0 misplaced. The nearest legal answer:
@@ -64,7 +65,7 @@ test "the two best hits" {
 | Call | What it returns |
 |-|-|
 | `accepts(returned)` | Whether the rows are a legal answer. |
-| `verify(returned)` | Nothing, but it fails with the `Report` if they aren't. |
+| `verify(returned)` | Nothing, but it fails with the `Report` if they aren't. A test then prints its raw fields, and not the listing. |
 | `check(returned)` | A `Report`, with `is_legal`, the `nearest` legal answer, and its `missing`, `surplus` and `misplaced` rows. Print it with `"{report}"` or `report.describe(show)`. |
 | `standings()` | For each distinct row, its `role()` (`:required`, `:optional` or `:excluded`), how many copies an answer has (`at_least` and `at_most`), and the `places` where it can stand. |
 
@@ -76,6 +77,15 @@ Each call takes O(n log n) time, however large a tie is. Checking a million rows
 A report prints as "legal", or as the counts, the nearest answer and then the surplus rows. It shows two rows of the nearest answer on each side of a missing or misplaced row, and of each surplus row's gap. That gap is just after the last unmarked row that was returned before it, or at the start if there's none. No row is shown twice, and each run of hidden rows is one "...".
 
 `"{report}"` prints each row as it would inside a list. So text is quoted and escaped, as in `"a "` and `"a\nb"`, and numbers, records and types with their own text print as usual. In a text row, a no-break space and Unicode's other spaces are escaped too, as in `"a\u{a0}b"`. `report.describe(show)` prints what your function gives for each row, with no quotes.
+
+### In a failed test
+A test that fails by `verify` prints the report's raw fields, cut short, so it may show a few missing rows and no sign of the surplus ones. To get the listing, write the test this way:
+
+```stet
+expect "{query.check(returned)}" == "legal"
+```
+
+That failure starts with the counts, as in `illegal: 5 missing, 5 surplus, 0 misplaced`. `stet test` cuts a long listing short on the screen, but all of it is in the file that it names after `whole values:`. It doesn't name one if you pass `-v`.
 
 ## What's proved
 These hold for any number of rows. The claims are in ties.stet and proved.stet, and are in terms of the caller's rows, keys and groups.
@@ -114,6 +124,7 @@ These hold for any number of rows. The claims are in ties.stet and proved.stet, 
 - The reason for each surplus row, how many of a row's missing copies are called required, and that a tied row could take the place of one that isn't.
 - Which of several equally near answers is given, and the order of tied rows in the standings.
 - All printed text, that text rows with different spaces, tabs or line breaks look different, that every mark is shown with the rows around it, and that a printed report's size is in proportion to its rows.
+- What a failed test prints (test/failure_text.sh).
 - That a key or a group that isn't pure is refused (test/impure_keys.sh).
 
 The verdict, the standings and the marks are also compared with a model that tries every ordering of the ties. It runs on thousands of small queries, on random ones of up to nine rows, and on ones of up to six rows with any keys and groups. The random ones are built by calls in a shuffled order. A second model, which counts, checks the reports on up to 300 rows.

@@ -187,7 +187,8 @@ pub fn Query.accepts(self, returned: [Row]) -> Bool {
   verdict.is_legal(@entries(), @cut, answer)
 }
 
-// Fails with the report unless the returned rows are legal. A test that calls it prints the report.
+// Fails with the report unless the returned rows are legal. A test that calls it prints the
+// report's raw fields, cut short. For the listing, expect "{query.check(returned)}" to be "legal".
 pub fn Query.verify(self, returned: [Row]) fails Report<Row> {
   claim succeeds == @is_obtainable(returned)
   claim if fails report { identical(report, @check(returned)) }
