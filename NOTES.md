@@ -1,7 +1,7 @@
 # Notes
 
 ## Open questions
-- **Should text escape more than a list does?** A row is to print as it does inside a list, and rows that differ in their spaces or line breaks are never to look alike. But a list leaves a no-break space looking like a plain one, and U+2028 and U+2029 would both become U+FFFD. Here the second rule wins: in a text row, Unicode's whitespace from U+00A0 up prints as an escape, such as `\u{a0}`. Nothing else is added, so a zero-width character is still invisible, U+0085 is U+FFFD like other control characters, and text inside a record prints as the record prints it.
+- **How many places should a misplaced value's note name?** A report is to print as it does for whole rows, where the note names every place. But two values that alternate over 100,000 rows have 50,000 runs of places each, and naming them all in each note would take gigabytes, against rule 9. Here that rule wins: a note names the first ten runs, and then says "and others up to 99998". The report's `places` and the standings still have them all.
 
 ## Rules that must always hold
 1. An answer that some ordering of the ties gives is never rejected.
@@ -9,18 +9,26 @@
 3. Duplicate rows count as many times as they appear.
 4. A tie that straddles the limit never excuses leaving out a strictly better row.
 5. A row is called required only if every legal answer has it, and optional only if some do and some don't. It can stand at each place that's given for it, and nowhere else.
-6. The nearest answer is legal, and no legal answer is nearer.
+6. The nearest answer is legal, and no legal answer has fewer missing or surplus rows or values. None with as few has fewer misplaced ones, unless some look-alikes differ in rank or group.
 7. The marks are the whole difference between what was returned and the nearest answer, so a legal answer gets none.
 8. When a report is printed by itself, text rows that differ in their spaces, tabs or line breaks never look alike.
 9. A printed report shows every mark with the rows around it, and its size stays in proportion to its rows, however many are surplus.
+10. Returned values are accepted just if some ordering of the ties shows them, whichever look-alikes they came from. Look-alikes are rows that show the same value, and each accounts for one returned value at most.
+11. Hiding a column never makes a legal answer illegal, and never excuses leaving out a strictly better row or passing a group's cap.
+12. A legal answer with one value dropped or added gets one mark. Where nothing ties, an offset that's out by one gets two at most.
+13. Every note in a report is true.
 
 ## Other rules
 - If several legal answers are equally near, the report gives one of them, and the same one each time.
 - The marks go by order and not by position, so a row may be called misplaced though it's in its own place, as 2 may if 1, 2, 3 comes back reversed.
 - The same sort keys choose a group's best rows and order the answer.
 - If several reasons are true of a surplus row, it gets the first of these: it doesn't qualify, the nearest answer already has all its copies, its group is full, the offset skips it, it's past the limit, its tie is full.
+- A surplus value gets the first of those reasons that's true of any look-alike that the nearest answer leaves out.
+- A missing value says "every legal answer has it" if its tie can't do without that copy, even if the value was returned elsewhere.
+- A shown value's standing is listed where its best row would be. Among tied rows, that's the one that was given first.
 - Rows whose group is none are one group, as in SQL.
 - A cap or a limit of 0, or an offset past the end, makes the empty answer the only legal one.
 - A negative cap, offset or limit is the caller's mistake, and panics. So does a second cap, since the answer would depend on which came first. A second offset or limit replaces the first.
 - Float keys tie only if they're equal, with no tolerance. 0.0 and -0.0 tie.
 - A printed report lines up its notes, except after a row of more than 120 columns, which is still printed whole. Quotes and escapes count toward that width. A control character or a direction mark that hasn't been escaped prints as U+FFFD.
+- In a text row, Unicode's whitespace from U+00A0 up prints as an escape. Nothing else is escaped beyond what a list does, so a zero-width character is invisible, and text inside a record prints as the record prints it.
