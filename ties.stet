@@ -3,11 +3,14 @@
 
 pub module
 
+part projection
 part core/proofs/numbering, core/proofs/naming, core/proofs/checking
 
 import ./core/in_order { Returned }
 import ./core/layout { Layout }
+import ./core/look_alikes
 import ./core/nearest { Repair }
+import ./core/place_sets
 import ./core/ranking
 import ./core/reports
 import ./core/shape { Shape }
@@ -17,6 +20,7 @@ pub type Count = verdict.Count
 pub type Direction = ranking.Direction
 pub type Nulls = ranking.Nulls
 pub type Places = layout.Places
+pub type PlaceSet = place_sets.PlaceSet
 pub type Reason = nearest.Reason
 pub type Report<Row> = reports.Report<Row>
 pub type Missing<Row> = reports.Missing<Row>
@@ -25,8 +29,14 @@ pub type Misplaced<Row> = reports.Misplaced<Row>
 
 // What the legal answers do with one distinct row, which qualifies `copies` times. Each of them has
 // it from `at_least` to `at_most` times. It can stand at any of `places`, which is none if no legal
-// answer has it.
-pub data Standing<Row> { row: Row, copies: Size, at_least: Size, at_most: Size, places: Places? }
+// answer has it. For a Projection, `row` is a shown value, and its places are a PlaceSet.
+pub data Standing<Row, Where = Places> {
+  row: Row,
+  copies: Size,
+  at_least: Size,
+  at_most: Size,
+  places: Where?,
+}
 
 // Whether every legal answer has a row, only some do, or none does.
 pub type Role = required | optional | excluded

@@ -8,7 +8,7 @@ pub data Row { score: Int, team: Int, label: Int, age: Int? = none }
 
 pub type Column = score | team | label | age
 
-fn Row.get(self, column: Column) -> Int? {
+pub fn Row.get(self, column: Column) -> Int? {
   match column {
     :score => @score
     :team => @team

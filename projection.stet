@@ -1,0 +1,75 @@
+// Queries that return only some columns.
+
+part of ties
+
+// A query that returns a value for each row, and not the row itself. Its sort keys and groups still
+// use the whole row, which may hold floats. Rows that show the same value are never merged.
+pub type Projection<Row: Copy + Owned, Value: Key + Copy + Owned> {
+  qualifying: List<Row>,
+  values: List<Value>,
+  // The same query, on the rows' positions. Each position is its own id.
+  query: Query<Size>,
+}
+
+// Starts a query that returns what `show` gives for each of these rows.
+pub fn Projection.of(rows: [Row], show: pure fn(Row) -> Value) -> Projection<Row, Value> {
+  positions: List<Size> = List.filled_by(rows.size, at => at)
+  Projection { qualifying: rows, values: rows.map(show), query: Query.of(positions) }
+}
+
+// Adds a sort key, which breaks the ties that the earlier ones left.
+pub fn Projection.order_by<Row: Copy + Owned, Value: Key + Copy + Owned, K: Ordered>(
+  take self,
+  key: pure fn(Row) -> K,
+  direction: Direction = :ascending,
+) -> Projection<Row, Value> fails NotANumber {
+  query = @query.order_by(at => key(@qualifying[at]), direction)
+  Projection { ..self, query }
+}
+
+// Adds a sort key that some rows lack. Those tie with each other.
+pub fn Projection.order_by_optional<Row: Copy + Owned, Value: Key + Copy + Owned, K: Ordered>(
+  take self,
+  key: pure fn(Row) -> K?,
+  nulls: Nulls,
+  direction: Direction = :ascending,
+) -> Projection<Row, Value> fails NotANumber {
+  query = @query.order_by_optional(at => key(@qualifying[at]), nulls, direction)
+  Projection { ..self, query }
+}
+
+// Keeps only the first `cap` rows of each group. A query can have only one cap.
+pub fn Projection.cap_per_group<Row: Copy + Owned, Value: Key + Copy + Owned, Group: Key + Copy>(
+  take self,
+  cap: Count,
+  group: pure fn(Row) -> Group,
+) -> Projection<Row, Value> {
+  query = @query.cap_per_group(cap, at => group(@qualifying[at]))
+  Projection { ..self, query }
+}
+
+// Skips this many rows. It replaces any earlier offset.
+pub fn Projection.offset(take self, offset: Count) -> Projection<Row, Value> {
+  Projection { ..self, query: @query.offset(offset) }
+}
+
+// Returns at most this many rows. It replaces any earlier limit.
+pub fn Projection.limit(take self, limit: Count) -> Projection<Row, Value> {
+  Projection { ..self, query: @query.limit(limit) }
+}
+
+// The standing of each shown value, in the order of their best rows.
+pub fn Projection.standings(self) -> List<Standing<Value, PlaceSet>> {
+  plan = @query.layout()
+  plan.ids_in_order().group_by(id => @values[id]).map((value, ids) => {
+    shares = look_alikes.shares(plan, ids)
+    at_most = shares.sum(share => share.at_most)
+    Standing<Value, PlaceSet> {
+      row: value,
+      copies: ids.size,
+      at_least: shares.sum(share => share.at_least),
+      at_most,
+      places: if at_most == 0 { none } else { look_alikes.places(shares) },
+    }
+  })
+}
