@@ -58,6 +58,23 @@ pub fn Projection.limit(take self, limit: Count) -> Projection<Row, Value> {
   Projection { ..self, query: @query.limit(limit) }
 }
 
+// Whether some ordering of the ties shows exactly these values, in this order.
+pub fn Projection.accepts(self, returned: [Value]) -> Bool {
+  plan = @query.layout()
+  ranks = nearest.ranks_by_place(plan)
+  if returned.size != ranks.size { return false }
+
+  answer = matching.by_tie(plan, @values, returned, ranks).filter_map(id => id)
+  if answer.size < returned.size { return false }
+
+  // The search is intricate, so the verdict on whole rows has the last word on what it found.
+  if not @query.accepts(answer) or answer.map(id => @values[id]) != returned {
+    panic("the rows that account for every value are a legal answer")
+  }
+
+  true
+}
+
 // The standing of each shown value, in the order of their best rows.
 pub fn Projection.standings(self) -> List<Standing<Value, PlaceSet>> {
   plan = @query.layout()

@@ -9,6 +9,7 @@ part core/proofs/numbering, core/proofs/naming, core/proofs/checking
 import ./core/in_order { Returned }
 import ./core/layout { Layout }
 import ./core/look_alikes
+import ./core/matching
 import ./core/nearest { Repair }
 import ./core/place_sets
 import ./core/ranking

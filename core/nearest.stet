@@ -104,6 +104,11 @@ pub fn find(layout: Layout, returned: [Size?]) -> Repair {
   Repair { answer, rejects }
 }
 
+// The rank at each place, which is the same in every legal answer.
+pub fn ranks_by_place(layout: Layout) -> List<Size> {
+  find(layout, []).answer.map(pick => layout.kinds[pick.id].rank)
+}
+
 // Fills the places that are left with rows that weren't returned.
 fn fill(layout: Layout, edit space: Room) -> List<Pick> {
   proved require space.is_for(layout)

@@ -1,19 +1,20 @@
 #!/bin/sh
-# A sort key or a group that depends on anything but its row has to be refused by the compiler.
+# The compiler has to refuse a sort key, a group or a shown value that depends on anything but its row.
 set -eu
 
 mkdir -p tmp
 status=0
 
-# Checks a program that makes one call on a query.
+# Checks a program that builds one query.
 check() {
   cat >tmp/impure_keys.stet <<END
-import ties { Query }
+import ties { ${1%%.*} }
 
 fn main() {
+  rows = [0, 0, 2, 3]
   scores = [9, 9, 1, 5]
   var next = 0
-  query = Query.of([0, 0, 2, 3]).$1
+  query = $1
   next += 1
   Console.print("{query.accepts([])} {scores[next]}")
 }
@@ -29,8 +30,12 @@ refused() {
   fi
 }
 
-for call in 'order_by(row => KEY)' 'order_by_optional(row => KEY, :last)' \
-  'cap_per_group(1, row => KEY)'; do
+whole='Query.of(rows)'
+shown='Projection.of(rows, row => row % 2)'
+for call in "$whole.order_by(row => KEY)" "$shown.order_by(row => KEY)" \
+  "$whole.order_by_optional(row => KEY, :last)" "$shown.order_by_optional(row => KEY, :last)" \
+  "$whole.cap_per_group(1, row => KEY)" "$shown.cap_per_group(1, row => KEY)" \
+  'Projection.of(rows, row => KEY)'; do
   before=${call%KEY*}
   after=${call#*KEY}
   refused "$before{ next += 1; scores[next - 1] + row }$after" capture-edited

@@ -133,8 +133,8 @@ fn World.orderings(self, rows: [Row]) -> List<List<Row>> {
 }
 
 // Every list of up to `max_size` of these rows, repeats included.
-pub fn all_lists(choices: [Row], max_size: Size) -> List<List<Row>> {
-  var lists: List<List<Row>> = [[]]
+pub fn all_lists<T: Copy + Owned>(choices: [T], max_size: Size) -> List<List<T>> {
+  var lists: List<List<T>> = [[]]
   if max_size == 0 { return lists }
   for rest in all_lists(choices, max_size - 1) {
     for first in choices { lists.push([first].list() + rest) }

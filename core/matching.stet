@@ -1,0 +1,151 @@
+// Chooses rows to account for as many wanted labels as one answer can hold. Each row has an id of
+// its own and a label, such as the value that it shows.
+//
+// A greedy choice won't do: the row that it takes for one label may fill the only group that has
+// another. So this is a maximum flow, from each label through its rows to their cells and ties.
+
+import graph
+import ./layout { Layout }
+import ./room { Room }
+
+// Returns the ids of the most rows that fit in an answer, with no label more often than it's
+// wanted. It starts from the rows in `start`, which have to be such a choice, and only exchanges
+// them to make room for more.
+pub fn largest<Label: Key + Copy + Owned>(
+  layout: Layout,
+  labels: [Label],
+  wanted: [Label],
+  start: [Size] = [],
+) -> List<Size> {
+  (chosen, scarce) = search(layout, labels, wanted, start)
+  if chosen.size != ceiling(layout, labels, wanted, scarce) {
+    panic("a maximum flow is as large as its cut")
+  }
+
+  chosen
+}
+
+// Finds a row for as many of the wanted values as can have one, where each has to come from the tie
+// that has the rank beside it.
+pub fn by_tie<Value: Key + Copy + Owned>(
+  layout: Layout,
+  values: [Value],
+  wanted: [Value],
+  ranks: [Size],
+) -> List<Size?> {
+  labels = with_ranks(values, layout.kinds.map(kind => kind.rank))
+  wanted_labels = with_ranks(wanted, ranks)
+  hand_out(largest(layout, labels, wanted_labels), labels, wanted_labels)
+}
+
+fn with_ranks<Value: Copy + Owned>(values: [Value], ranks: [Size]) -> List<(Size, Value)> {
+  require values.size == ranks.size
+
+  List.filled_by(values.size, at => (ranks[at], values[at]))
+}
+
+// Gives each wanted label the next of these rows that has it, until they run out.
+pub fn hand_out<Label: Key + Copy + Owned>(
+  ids: [Size],
+  labels: [Label],
+  wanted: [Label],
+) -> List<Size?> {
+  var waiting = Map<Label, List<Size>>(), given = List<Size?>()
+  for id in reverse ids { waiting.get_or_insert(labels[id], []).push(id) }
+  for label in wanted {
+    given.push(if edit waiting.get(label) is some(rows) { rows.pop() } else { none })
+  }
+
+  given
+}
+
+// No answer holds more of the wanted labels than this, whichever are called scarce. At best it has
+// all of the others, and as many rows with scarce labels as fit.
+fn ceiling<Label: Key + Copy + Owned>(
+  layout: Layout,
+  labels: [Label],
+  wanted: [Label],
+  scarce: Set<Label>,
+) -> Int {
+  var space = Room(layout), fitted = 0
+  for id, label in labels {
+    while scarce.has(label) and space.fits(id) {
+      space.add(id)
+      fitted += 1
+    }
+  }
+
+  fitted + wanted.count(label => not scarce.has(label))
+}
+
+const source = 0
+const sink = 1
+const first_tie = 2
+
+// Returns the chosen rows, and the labels on the source's side of a minimum cut.
+fn search<Label: Key + Copy + Owned>(
+  layout: Layout,
+  labels: [Label],
+  wanted: [Label],
+  start: [Size],
+) -> (List<Size>, Set<Label>) {
+  first_cell = first_tie + layout.ties.size
+  first_label = first_cell + layout.cells.size
+
+  // Each tie, cell and label has one pipe of its own, at the same position as its node.
+  var pipes = List.filled(first_label, Pipe { from: sink, to: sink, capacity: 0 })
+  for kind in layout.kinds {
+    (tie, cell) = (first_tie + kind.rank, first_cell + kind.cell)
+    pipes[tie] = Pipe { from: tie, to: sink, capacity: layout.ties[kind.rank].places.size() }
+    pipes[cell] = Pipe { from: cell, to: tie, capacity: layout.cells[kind.cell].quota }
+  }
+
+  var nodes = Map<Label, Size>()
+  for label in wanted {
+    node = copy nodes.get_or_insert(label, pipes.size)
+    if node == pipes.size { pipes.push(Pipe { from: source, to: node, capacity: 0 }) }
+    pipes[node].capacity += 1
+  }
+
+  // The rows' pipes come after those.
+  first_row = pipes.size
+  started = Set.of(start)
+  var candidates = List<Size>()
+  for id, kind in layout.kinds {
+    label = nodes.get(labels[id]) else continue
+    (tie, cell, row) = (first_tie + kind.rank, first_cell + kind.cell, pipes.size)
+    candidates.push(id)
+    pipes.push(Pipe { from: label, to: cell, capacity: 1 })
+    if started.has(id) {
+      for pipe in [label, row, cell, tie] { pipes[pipe].flow += 1 }
+    }
+  }
+
+  is_source_side = fill(edit pipes, first_row)
+  var chosen = List<Size>()
+  for index, id in candidates {
+    if pipes[first_row + index].flow == 1 { chosen.push(id) }
+  }
+
+  (chosen, Set.of(wanted.filter(label => is_source_side[nodes[label]])))
+}
+
+data Pipe { from: Size, to: Size, capacity: Size, flow: Size = 0 }
+
+// Raises the flow to a maximum. Returns which nodes the source could still send more to.
+fn fill(edit pipes: List<Pipe>, node_count: Size) -> List<Bool> {
+  // A pipe has an edge for what it can still take, and one back for what it can give up.
+  var edges = List<(Int, Int)>(), capacities = List<u32>()
+  for pipe in pipes {
+    edges.extend([(pipe.from, pipe.to), (pipe.to, pipe.from)])
+    capacities.extend([u32(pipe.capacity - pipe.flow), u32(pipe.flow)])
+  }
+
+  network = graph.Network.from_edges(node_count, edges) else panic("there are too many rows")
+  added = network.max_flow(source, sink, capacities)
+  for at, edit pipe in pipes {
+    pipe.flow += Int(added.edge_flows[2 * at]) - Int(added.edge_flows[2 * at + 1])
+  }
+
+  added.is_source_side
+}
