@@ -1,0 +1,118 @@
+// Decides which row each returned value came from, so that they can be checked as whole rows.
+//
+// It first chooses rows that account for the most values, and then gives them out so that many stay
+// in order. Where look-alikes differ in rank, keeping the very most in order is as hard as a
+// longest common subsequence, so both steps expect a value to belong near where it was returned.
+
+import ./in_order { Returned }
+import ./layout { Layout }
+import ./matching
+import ./nearest
+
+// The rows of one answer that account for the most returned values. `values` is by id.
+pub fn most_rows<Value: Key + Copy + Owned>(
+  layout: Layout,
+  values: [Value],
+  returned: [Value],
+) -> List<Size> {
+  matching.largest(layout, values, returned, rows_in_place(layout, values, returned))
+}
+
+// The rows that account for returned values in the ties where they stand. Places are counted from
+// the start up to the first value that has no row, and from the end after that. So if a legal
+// answer has one value dropped or added, all of the others get a row.
+fn rows_in_place<Value: Key + Copy + Owned>(
+  layout: Layout,
+  values: [Value],
+  returned: [Value],
+) -> List<Size> {
+  ranks = nearest.ranks_by_place(layout)
+  size = min(ranks.size, returned.size)
+  var found = matching.by_tie(layout, values, returned[..size], ranks[..size])
+  shift = ranks.size - returned.size
+  if shift != 0 and found.find(none) is some(slip) {
+    guesses =
+      List.filled_by(returned.size, at => ranks[if at < slip { at } else { max(at + shift, slip) }])
+    found = matching.by_tie(layout, values, returned, guesses)
+  }
+
+  found.filter_map(id => id)
+}
+
+// The id of each returned value's row, or none if there isn't one left for it. `chosen` is from
+// `most_rows`.
+pub fn rows<Value: Key + Copy + Owned>(
+  layout: Layout,
+  values: [Value],
+  returned: [Value],
+  chosen: [Size],
+) -> List<Size?> {
+  // If it can't matter which look-alike is used, the order is free to decide among all the rows.
+  // That gives the fewest misplaced values.
+  usable = if are_interchangeable(layout, values) {
+    layout.ids_in_order()
+  } else {
+    nearest.find(layout, chosen.map(id => some(id))).answer.map(pick => pick.id)
+  }
+
+  var ids = keep_in_order(layout, values, returned, usable)
+  taken = Set.of(ids.filter_map(id => id))
+  others = List.filled_by(ids.size, at => at).filter(at => ids[at] is none)
+  spare = usable.filter(id => not taken.has(id))
+  for index, id in matching.hand_out(spare, values, others.map(at => returned[at])) {
+    ids[others[index]] = id
+  }
+
+  ids
+}
+
+// Whether all look-alikes have the same rank and group.
+fn are_interchangeable<Value: Key + Copy + Owned>(layout: Layout, values: [Value]) -> Bool {
+  var cells = Map<Value, Size>()
+  for id, kind in layout.kinds {
+    if cells.get_or_insert(values[id], kind.cell) != kind.cell { return false }
+  }
+
+  true
+}
+
+// A returned value is tried in this many of the nearest ties that show it, or in more if the answer
+// is short enough to stay within `total_tries`.
+const fewest_tries = 8
+const total_tries = 500_000
+
+// The usable look-alikes in one tie. They're offered in turn, so that any stretch of the returned
+// values is offered as many different ones as it could use.
+data Rota { ids: List<Size>, turns: Size = 0 }
+
+// Gives a row to each returned value that can stay in order. `usable` is sorted by rank.
+fn keep_in_order<Value: Key + Copy + Owned>(
+  layout: Layout,
+  values: [Value],
+  returned: [Value],
+  usable: [Size],
+) -> List<Size?> {
+  var rotas = Map<Value, List<Rota>>()
+  for value, ids in usable.group_by(id => values[id]) {
+    rotas[value] = ids.chunks_by(id => layout.kinds[id].rank).map(tied => Rota { ids: tied })
+  }
+
+  // Each value is offered a row from each of several ties. The worst comes first, so that no two of
+  // them are in order, and only one can be kept.
+  var offers = List<Returned>(), offered_to = List<Size>()
+  for at, value in returned {
+    edit ties = rotas.get(value) else continue
+    tries = min(max(fewest_tries, total_tries / returned.size), ties.size)
+    earlier = ties.partition_point(tie => layout.tie_of(tie.ids[0]).places.end <= at)
+    first = (earlier - tries / 2).clamp(0, ties.size - tries)
+    for edit tie in reverse ties[first..first + tries] {
+      offers.push(Returned { at: offers.size, id: tie.ids[tie.turns % tie.ids.size] })
+      offered_to.push(at)
+      tie.turns += 1
+    }
+  }
+
+  var kept = List<Size?>.filled(returned.size, none)
+  for offer in in_order.longest(layout, offers) { kept[offered_to[offer.at]] = offer.id }
+  kept
+}
