@@ -75,6 +75,30 @@ pub fn Projection.accepts(self, returned: [Value]) -> Bool {
   true
 }
 
+// Fails with the report unless the returned values are legal.
+pub fn Projection.verify(self, returned: [Value]) fails Report<Value, PlaceSet> {
+  report = @check(returned)
+  if not report.is_legal { fail report }
+}
+
+// Gives the verdict, the nearest legal answer, and how the returned values differ from it.
+pub fn Projection.check(self, returned: [Value]) -> Report<Value, PlaceSet> {
+  if @accepts(returned) {
+    return Report { is_legal: true, missing: [], surplus: [], misplaced: [], nearest: returned }
+  }
+
+  plan = @query.layout()
+  chosen = identify.most_rows(plan, @values, returned)
+  ids = identify.rows(plan, @values, returned, chosen)
+  repair = nearest.find(plan, ids)
+  if returned.size - repair.rejects.size != chosen.size {
+    panic("the nearest answer has as many of the returned values as fit")
+  }
+
+  report = reports.build(false, repair, plan, @values, returned)
+  shown_notes.rewrite(report, repair.answer, plan, @values)
+}
+
 // The standing of each shown value, in the order of their best rows.
 pub fn Projection.standings(self) -> List<Standing<Value, PlaceSet>> {
   plan = @query.layout()

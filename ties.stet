@@ -6,6 +6,7 @@ pub module
 part projection
 part core/proofs/numbering, core/proofs/naming, core/proofs/checking
 
+import ./core/identify
 import ./core/in_order { Returned }
 import ./core/layout { Layout }
 import ./core/look_alikes
@@ -15,6 +16,7 @@ import ./core/place_sets
 import ./core/ranking
 import ./core/reports
 import ./core/shape { Shape }
+import ./core/shown_notes
 import ./core/verdict { Cell, Cut, Entry }
 
 pub type Count = verdict.Count
@@ -23,10 +25,10 @@ pub type Nulls = ranking.Nulls
 pub type Places = layout.Places
 pub type PlaceSet = place_sets.PlaceSet
 pub type Reason = nearest.Reason
-pub type Report<Row> = reports.Report<Row>
+pub type Report<Row, Where = Places> = reports.Report<Row, Where>
 pub type Missing<Row> = reports.Missing<Row>
 pub type Surplus<Row> = reports.Surplus<Row>
-pub type Misplaced<Row> = reports.Misplaced<Row>
+pub type Misplaced<Row, Where = Places> = reports.Misplaced<Row, Where>
 
 // What the legal answers do with one distinct row, which qualifies `copies` times. Each of them has
 // it from `at_least` to `at_most` times. It can stand at any of `places`, which is none if no legal

@@ -137,7 +137,8 @@ fn fill(layout: Layout, edit space: Room) -> List<Pick> {
   added
 }
 
-fn explain(layout: Layout, id: Size, bound: Bound) -> Reason {
+// Why a row is left out, if this is the innermost bound that leaves no room for it.
+pub fn explain(layout: Layout, id: Size, bound: Bound) -> Reason {
   tie = layout.tie_of(id)
   match bound {
     :copies => :extra_copy

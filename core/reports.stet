@@ -6,14 +6,18 @@ import printf
 import unicode
 import ./layout { Layout, Places }
 import ./nearest { Pick, Reason, Repair }
+import ./place_sets { PlaceSet }
 
 // `nearest` is a legal answer with the fewest missing and surplus rows, and among those, the fewest
 // misplaced ones. If the returned rows are legal, it's the same as them and nothing is marked.
-pub data Report<Row> {
+//
+// A Projection's report has shown values as its rows, and a PlaceSet for each misplaced one. It may
+// have more of those than the fewest, if some look-alikes differ in rank or group.
+pub data Report<Row, Where = Places> {
   is_legal: Bool,
   missing: List<Missing<Row>>,
   surplus: List<Surplus<Row>>,
-  misplaced: List<Misplaced<Row>>,
+  misplaced: List<Misplaced<Row, Where>>,
   // This comes last so that a failed test, which prints the fields in order, shows the marks first.
   nearest: List<Row>,
 }
@@ -27,7 +31,12 @@ pub data Surplus<Row> { row: Row, returned_at: Size, reason: Reason }
 
 // A returned row that belongs in the answer, but is out of order with the unmarked rows. It may
 // stand at any of `places`.
-pub data Misplaced<Row> { row: Row, returned_at: Size, nearest_at: Size, places: Places }
+pub data Misplaced<Row, Where = Places> {
+  row: Row,
+  returned_at: Size,
+  nearest_at: Size,
+  places: Where,
+}
 
 // `distinct` has the row for each id.
 pub fn build<Row: Copy + Owned>(
@@ -104,7 +113,7 @@ spec fn has_no_repeats(marks: [Size]) -> Bool {
   every at in marks { marks.count_of(at) == 1 }
 }
 
-pub Report<Row: Shown> is Shown {
+pub Report<Row: Shown, Where: Whereabouts> is Shown {
   fn text(self) -> Text { @describe(row => row_text(row)) }
 }
 
@@ -128,13 +137,13 @@ const context = 2
 
 // The verdict, and for illegal rows, the nearest answer with its marks and then the surplus rows.
 // Long runs of unmarked rows are left out.
-pub fn Report.describe(self, show: fn(Row) -> Text) -> Text {
+pub fn Report.describe<Row, Where: Whereabouts>(self, show: fn(Row) -> Text) -> Text {
   if @is_legal { return "legal" }
 
   var marks = Map<Size, Mark>()
   for it in @missing { marks[it.nearest_at] = missing_mark(it.is_required) }
   for it in @misplaced {
-    marks[it.nearest_at] = misplaced_mark(it.returned_at, it.places)
+    marks[it.nearest_at] = misplaced_mark(it.returned_at, it.places.choice())
   }
 
   gaps = @surplus_gaps(marks)
@@ -221,7 +230,25 @@ fn missing_mark(is_required: Bool) -> Mark {
   Mark { sign: "+", note: "missing: {why}" }
 }
 
-fn misplaced_mark(returned_at: Size, places: Places) -> Mark {
-  choice = if places.size() > 1 { ", and may stand at {places}" } else { "" }
-  Mark { sign: "~", note: "misplaced: returned out of order at {returned_at}{choice}" }
+fn misplaced_mark(returned_at: Size, choice: Text?) -> Mark {
+  ending = if choice is some(places) { ", and may stand at {places}" } else { "" }
+  Mark { sign: "~", note: "misplaced: returned out of order at {returned_at}{ending}" }
+}
+
+// Where a misplaced row may stand.
+pub trait Whereabouts {
+  // How its note names those places, or none if there's no choice among them.
+  choice(self) -> Text? uses nothing
+}
+
+Places is Whereabouts {
+  fn choice(self) -> Text? {
+    if @size() > 1 { "{self}" } else { none }
+  }
+}
+
+PlaceSet is Whereabouts {
+  fn choice(self) -> Text? {
+    if @runs() is [only] { only.choice() } else { "{self}" }
+  }
 }

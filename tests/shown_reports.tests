@@ -1,0 +1,73 @@
+import ties { Missing, PlaceSet, Report, Surplus }
+import ./shown_model { names }
+
+fn marks(report: Report<Text, PlaceSet>) -> (Int, Int, Int) {
+  (report.missing.size, report.surplus.size, report.misplaced.size)
+}
+
+test "a missing value is required if its tie needs it, though a look-alike was returned" {
+  expect "{names("a9 b8 a7 c7 d1").limit(3).check(["b", "a"])}" == """
+    illegal: 1 missing, 0 surplus, 0 misplaced. The nearest legal answer:
+    +  0  "a"  missing: every legal answer has it
+       1  "b"
+       2  "a"
+    """
+}
+
+test "a value was returned too often if the nearest answer has all its copies" {
+  report = names("a9 b8 a7 c7 d1").limit(3).check(["a", "b", "a", "a"])
+  expect marks(report) == (0, 1, 0)
+  expect report.surplus.map(it => (it.row, it.reason)) == [("a", :extra_copy)]
+}
+
+test "a value past the limit leaves a place that either of two tied rows could fill" {
+  report = names("a9 b8 a7 c7 d1").limit(3).check(["a", "b", "d"])
+  expect marks(report) == (1, 1, 0)
+  expect report.missing[0] is Missing { row: _, nearest_at: 2, is_required: false }
+  expect report.surplus == [Surplus<Text> { row: "d", returned_at: 2, reason: :past_limit }]
+}
+
+test "a tied row that shows the same value isn't offered as another choice" {
+  expect names("a5 a5 b1").limit(1).check([]).missing.map(it => it.is_required) == [true]
+}
+
+test "a value is misplaced, and not surplus, if a look-alike makes room for it" {
+  report = names("a9 b9 a5 c5").offset(1).limit(2).check(["a", "b"])
+  expect report.nearest == ["b", "a"] and marks(report) == (0, 0, 1)
+}
+
+test "one row can't account for two values" {
+  query = names("a5 b5 | a5 c5").cap_per_group(1, row => row.group)
+  expect marks(query.check(["b", "b"])) == (1, 1, 0)
+}
+
+test "a surplus value gets the reason of the look-alike that's left out" {
+  query = names("a9 b8 | c7 | b6").cap_per_group(1, row => row.group)
+  report = query.check(["a", "b", "c", "b"])
+  expect report.nearest == ["a", "c", "b"] and marks(report) == (0, 1, 0)
+  expect report.surplus == [Surplus<Text> { row: "b", returned_at: 1, reason: :over_cap }]
+}
+
+test "if the look-alikes that are left out have different reasons, the first reason is given" {
+  query = names("a9 | b8 a7 | a1").cap_per_group(1, row => row.group).offset(1).limit(1)
+  expect query.check(["a", "b"]).surplus.map(it => it.reason) == [:over_cap]
+}
+
+test "a misplaced value's note names all its places, if it has a choice" {
+  query = names("a9 b8 c7 a6 d6 a5")
+  expect query.check(["b", "c", "a", "d", "a", "a"]).describe(name => name) == """
+    illegal: 0 missing, 0 surplus, 1 misplaced. The nearest legal answer:
+    ~  0  a    misplaced: returned out of order at 5, and may stand at 0, 3 to 5
+       1  b
+       2  c
+          ...
+    """
+  expect "{query.check(["a", "c", "a", "d", "a", "b"])}".contains("out of order at 5\n")
+}
+
+test "verify fails with the report" {
+  query = names("a9 b8 a7")
+  query.verify(["a", "b", "a"])
+  report = query.check(["a", "a"])
+  expect query.verify(["a", "a"]) fails report
+}
