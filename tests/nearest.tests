@@ -139,12 +139,12 @@ fn check_marks(world: World, returned: [Row], report: Report<Row>) {
 }
 
 // The number of missing and surplus rows, and then of misplaced ones.
-fn distance(returned: [Row], answer: [Row]) -> (Int, Int) {
+pub fn distance<T: Key + Plain>(returned: [T], answer: [T]) -> (Int, Int) {
   shared = Set.of(answer).keys().sum(row => min(copies(answer, row), copies(returned, row)))
   (answer.size + returned.size - 2 * shared, shared - longest_common_subsequence(returned, answer))
 }
 
-fn longest_common_subsequence(left: [Row], right: [Row]) -> Int {
+fn longest_common_subsequence<T: Equal>(left: [T], right: [T]) -> Int {
   var above = List.filled(right.size + 1, 0)
   for row in left {
     var line: List<Int> = [0]
@@ -159,7 +159,7 @@ fn longest_common_subsequence(left: [Row], right: [Row]) -> Int {
 }
 
 // The first reason that's true of a surplus row.
-fn reason_for(world: World, returned: [Row], nearest: [Row], row: Row) -> Reason? {
+pub fn reason_for(world: World, returned: [Row], nearest: [Row], row: Row) -> Reason? {
   better = surviving(world, other => world.is_before(other, row))
   no_worse = surviving(world, other => not world.is_before(row, other))
   group = world.group_of(row)
@@ -183,9 +183,9 @@ fn surviving(world: World, passes: fn(Row) -> Bool) -> Int {
   groups.values().sum(group => min(group.size, world.cap else group.size))
 }
 
-fn copies(rows: [Row], row: Row) -> Int { rows.count(other => other == row) }
+pub fn copies<T: Equal>(rows: [T], row: T) -> Int { rows.count(other => other == row) }
 
-fn without(rows: [Row], positions: [Size]) -> List<Row> {
+pub fn without<T: Plain>(rows: [T], positions: [Size]) -> List<T> {
   expect Set.of(positions).size == positions.size
   List.filled_by(rows.size, at => at).filter(at => not positions.has(at)).map(at => rows[at])
 }

@@ -1,0 +1,151 @@
+import random
+import ties { PlaceSet, Reason, Report }
+import ./counting_model { Limits }
+import ./model { Row, World }
+import ./nearest { copies, distance, without }
+import ./shown_model { Scene, View }
+
+test "every report on shown values is true, in any small world" {
+  set_time_limit(120s)
+  candidates = model.all_lists([0, 1], 3)
+  for scene in shown_model.small_scenes() { check_reports(scene, candidates) }
+}
+
+test "every report on shown values is true, in larger worlds" (seed: u32) {
+  set_time_limit(120s)
+  var rng = random.new(seed)
+  for scene in shown_model.random_scenes(edit rng) {
+    values = scene.values()
+    noise = List.filled_by(rng.below(8), _ => values[rng.below(values.size)])
+    check_reports(scene, [noise, scene.damaged_answer(edit rng)])
+  }
+}
+
+test "a legal answer with one value dropped or added gets one mark" (seed: u32) {
+  set_time_limit(120s)
+  var rng = random.new(seed)
+  large = Scene { world: counting_model.large_world(edit rng), view: View.all[rng.below(4)] }
+  crowded = shown_model.crowded_scene(10 + rng.below(90), 1 + rng.below(8), edit rng)
+  for scene in shown_model.random_scenes(edit rng) + [large, crowded] {
+    (query, values) = (scene.query(), scene.values())
+    legal = scene.shown(scene.some_rows(edit rng))
+    expect query.accepts(legal)
+
+    var added = copy legal
+    added.insert(rng.below(legal.size + 1), values[rng.below(values.size)])
+    expect count_marks(query.check(added)) == (1, 0)
+    if legal.is_empty() { continue }
+    expect count_marks(query.check(without(legal, [rng.below(legal.size)]))) == (1, 0)
+  }
+}
+
+test "where nothing ties, an offset that's out by one gets two marks at most" (seed: u32) {
+  var rng = random.new(seed)
+  for size in 2..20 {
+    crowded = shown_model.crowded_scene(size, 1, edit rng).world
+    rows = List.filled_by(size, score => Row { ..crowded.rows[score], score })
+    pages = [0, 1].map(slip => {
+      Scene { world: World { ..crowded, rows, offset: crowded.offset + slip }, view: :label }
+    })
+
+    for at, page in pages {
+      returned = page.shown(pages[1 - at].some_rows(edit rng))
+      (unmatched, misplaced) = count_marks(page.query().check(returned))
+      expect unmatched + misplaced <= 2
+    }
+  }
+}
+
+test "among hundreds of rows, look-alikes of one rank and group count as duplicates" (seed: u32) {
+  set_time_limit(120s)
+  var rng = random.new(seed)
+  world = counting_model.large_world(edit rng)
+  scene = Scene { world, view: :whole }
+  var shuffled = copy world.rows
+  rng.shuffle(edit shuffled)
+  for returned in [shuffled, world.damage(scene.some_rows(edit rng), edit rng)] {
+    expect count_marks(scene.query().check(scene.shown(returned)))
+      == Limits(world).least_distance(returned)
+  }
+}
+
+fn check_reports(scene: Scene, candidates: [List<Int>]) {
+  (query, legal) = (scene.query(), scene.legal_answers())
+  for returned in candidates {
+    report = query.check(returned)
+    expect report.is_legal == legal.has(returned) and legal.has(report.nearest)
+    expect report.is_legal == (count_marks(report) == (0, 0))
+
+    least = legal.map(answer => distance(returned, answer)).min() else panic("some answer is legal")
+    expect count_marks(report).0 == least.0
+    expect count_marks(report) == least or look_alikes_differ(scene)
+    check_marks(returned, report)
+    check_notes(scene, legal, report)
+  }
+}
+
+fn look_alikes_differ(scene: Scene) -> Bool {
+  world = scene.world
+  world.rows.any(a => world.rows.any(b => {
+    scene.view.show(a) == scene.view.show(b)
+      and (not world.is_tied(a, b)
+        or (world.cap is not none and world.group_of(a) != world.group_of(b)))
+  }))
+}
+
+fn count_marks(report: Report<Int, PlaceSet>) -> (Int, Int) {
+  (report.missing.size + report.surplus.size, report.misplaced.size)
+}
+
+// The marks are on the values that they name, and what's left is the same on both sides.
+fn check_marks(returned: [Int], report: Report<Int, PlaceSet>) {
+  expect report.missing.all(it => report.nearest[it.nearest_at] == it.row)
+  expect report.surplus.all(it => returned[it.returned_at] == it.row)
+  expect report.misplaced.all(it => report.nearest[it.nearest_at] == it.row)
+  expect report.misplaced.all(it => returned[it.returned_at] == it.row)
+  taken_out = report.surplus.map(it => it.returned_at) + report.misplaced.map(it => it.returned_at)
+  put_in = report.missing.map(it => it.nearest_at) + report.misplaced.map(it => it.nearest_at)
+  expect without(returned, taken_out) == without(report.nearest, put_in)
+
+  // A misplaced value really is out of order: it has moved past some unmarked one.
+  for it in report.misplaced {
+    expect it.returned_at - taken_out.count(at => at < it.returned_at)
+      != it.nearest_at - put_in.count(at => at < it.nearest_at)
+  }
+}
+
+fn check_notes(scene: Scene, legal: [List<Int>], report: Report<Int, PlaceSet>) {
+  for it in report.misplaced {
+    for at in 0..=scene.world.rows.size {
+      expect it.places.has(at) == legal.any(answer => answer.get(at) == it.row)
+    }
+  }
+
+  for it in report.missing {
+    if it.is_required {
+      expect legal.all(answer => answer.has(it.row))
+    } else {
+      expect scene.values().any(other => {
+        var exchanged = copy report.nearest
+        exchanged[it.nearest_at] = other
+        other != it.row and legal.has(exchanged)
+      })
+    }
+  }
+
+  // One choice of rows for the nearest answer has to explain every surplus value.
+  expect report.surplus.is_empty() or scene.world.legal_answers().any(rows => {
+    scene.shown(rows) == report.nearest
+      and report.surplus.all(it => reason_for(scene, rows, it.row) == it.reason)
+  })
+}
+
+fn reason_for(scene: Scene, answer: [Row], value: Int) -> Reason? {
+  look_alikes = scene.world.rows.filter(row => scene.view.show(row) == value)
+  left_out = look_alikes.filter(row => copies(answer, row) < copies(look_alikes, row))
+  if look_alikes.is_empty() { return :not_qualifying }
+  if left_out.is_empty() { return :extra_copy }
+
+  reasons = left_out.filter_map(row => nearest.reason_for(scene.world, [], answer, row))
+  copy Reason.all.first_where(reason => reasons.has(reason))
+}
