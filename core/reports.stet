@@ -247,8 +247,14 @@ Places is Whereabouts {
   }
 }
 
+// If each note named every run, a report could grow with the square of its rows.
+const most_named_runs = 10
+
 PlaceSet is Whereabouts {
   fn choice(self) -> Text? {
-    if @runs() is [only] { only.choice() } else { "{self}" }
+    runs = @runs()
+    if runs is [only] { return only.choice() }
+    if runs.size <= most_named_runs { return "{self}" }
+    "{PlaceSet.of(runs[..most_named_runs])} and others up to {runs[runs.size - 1].end - 1}"
   }
 }
