@@ -10,9 +10,13 @@ pub type Projection<Row: Copy + Owned, Value: Key + Copy + Owned> {
   // The same query, on the rows' positions. Each position is its own id.
   query: Query<Size>,
 }
+  claim @values.size == @qualifying.size and @query.distinct.size == @qualifying.size
+  claim @query.rows() == @query.distinct and every id, at in @query.distinct { at == id }
 
 // Starts a query that returns what `show` gives for each of these rows.
 pub fn Projection.of(rows: [Row], show: pure fn(Row) -> Value) -> Projection<Row, Value> {
+  claim identical(result.rows(), rows) and result.shown() == rows.map(show)
+
   positions: List<Size> = List.filled_by(rows.size, at => at)
   Projection { qualifying: rows, values: rows.map(show), query: Query.of(positions) }
 }
@@ -60,7 +64,10 @@ pub fn Projection.limit(take self, limit: Count) -> Projection<Row, Value> {
 
 // Whether some ordering of the ties shows exactly these values, in this order.
 pub fn Projection.accepts(self, returned: [Value]) -> Bool {
+  claim result == @is_obtainable(returned)
+
   plan = @query.layout()
+  proof shown_answer_has_rows(self, plan, returned)
   ranks = nearest.ranks_by_place(plan)
   if returned.size != ranks.size { return false }
 
@@ -72,6 +79,7 @@ pub fn Projection.accepts(self, returned: [Value]) -> Bool {
     panic("the rows that account for every value are a legal answer")
   }
 
+  prove @shows(answer, returned)
   true
 }
 
@@ -114,3 +122,23 @@ pub fn Projection.standings(self) -> List<Standing<Value, PlaceSet>> {
     }
   })
 }
+
+// What a projection says about the caller's values. These definitions are only for claims.
+
+// Some ordering of the ties shows these values.
+pub spec fn Projection.is_obtainable(self, answer: [Value]) -> Bool {
+  any positions: List<Size> {
+    @query.is_obtainable(positions) and @shows(positions, answer)
+  }
+}
+
+// The rows at these positions show these values.
+pub spec fn Projection.shows(self, positions: [Size], answer: [Value]) -> Bool {
+  positions.size == answer.size
+    and every index, at in positions { at < @values.size and @values[at] == answer[index] }
+}
+
+// The qualifying rows as they were given, what each one shows, and the query on their positions.
+pub spec fn Projection.rows(self) -> [Row] { @qualifying }
+pub spec fn Projection.shown(self) -> [Value] { @values }
+pub spec fn Projection.by_position(self) -> Query<Size> { @query }

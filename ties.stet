@@ -4,7 +4,7 @@
 pub module
 
 part projection
-part core/proofs/numbering, core/proofs/naming, core/proofs/checking
+part core/proofs/numbering, core/proofs/naming, core/proofs/checking, core/proofs/showing
 
 import ./core/identify
 import ./core/in_order { Returned }
@@ -82,6 +82,7 @@ pub fn Query.of(rows: [Row]) -> Query<Row> {
   }
 
   claim result.groups is none and result.cut == Cut {}
+  claim if all_differ(rows) { result.distinct == rows }
 
   (qualifying, ids) = number(rows)
   ranks = List.filled(ids.size, Size(0))
@@ -318,11 +319,13 @@ fn number<T: Key + Copy>(values: [T]) -> (List<Size>, Map<T, Size>) {
   claim numbered.size == values.size
   claim every at, value in values { lookup.get(value) == numbered[at] }
   claim every n in 0..lookup.size { numbered.has(n) }
+  claim if all_differ(values) { lookup.keys() == values }
 
   var numbers = List<Size>(), known = Map<T, Size>()
   for at, value in values {
     invariant numbers.size == at
     invariant every earlier in 0..at { known.get(values[earlier]) == numbers[earlier] }
+    invariant if all_differ(values) { known.keys() == values[..at] }
 
     next = known.size
     numbers.push(known.get_or_insert(value, next))
@@ -426,4 +429,10 @@ spec fn Query.group_of(self, row: Row) -> Size {
 spec fn is_numbering<T: Key + Copy>(values: [T], numbers: Map<T, Size>) -> Bool {
   (every at, value in values { numbers.get(value) == at })
     and every value, at in numbers { at < values.size and values[at] == value }
+}
+
+spec fn all_differ<T: Key + Copy>(values: [T]) -> Bool {
+  every later in 0..values.size {
+    every earlier in 0..later { values[earlier] != values[later] }
+  }
 }

@@ -16,6 +16,7 @@ pub fn most_rows<Value: Key + Copy + Owned>(
   returned: [Value],
 ) -> List<Size> {
   matching.largest(layout, values, returned, rows_in_place(layout, values, returned))
+    .filter_map(id => id)
 }
 
 // The rows that account for returned values in the ties where they stand. Places are counted from

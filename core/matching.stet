@@ -4,25 +4,33 @@
 // A greedy choice won't do: the row that it takes for one label may fill the only group that has
 // another. So this is a maximum flow, from each label through its rows to their cells and ties.
 
+part proofs/matching
+
 import graph
 import ./layout { Layout }
 import ./room { Room }
+import ./shape
+import ./verdict { Entry }
 
-// Returns the ids of the most rows that fit in an answer, with no label more often than it's
-// wanted. It starts from the rows in `start`, which have to be such a choice, and only exchanges
-// them to make room for more.
+// Finds a row for as many of the wanted labels as fit in an answer. It starts from the rows in
+// `start`, which have to fit and be wanted, and only exchanges them to make room for more.
 pub fn largest<Label: Key + Copy + Owned>(
   layout: Layout,
   labels: [Label],
   wanted: [Label],
   start: [Size] = [],
-) -> List<Size> {
+) -> List<Size?> {
+  claim result.size == wanted.size
+  claim is_unbeaten(layout, labels, wanted, result.count(id => id is not none))
+
+  // The search isn't proved, but its cut shows that no choice is larger.
   (chosen, scarce) = search(layout, labels, wanted, start)
-  if chosen.size != ceiling(layout, labels, wanted, scarce) {
+  found = hand_out(chosen, labels, wanted)
+  if found.count(id => id is not none) != ceiling(layout, labels, wanted, scarce) {
     panic("a maximum flow is as large as its cut")
   }
 
-  chosen
+  found
 }
 
 // Finds a row for as many of the wanted values as can have one, where each has to come from the tie
@@ -33,13 +41,37 @@ pub fn by_tie<Value: Key + Copy + Owned>(
   wanted: [Value],
   ranks: [Size],
 ) -> List<Size?> {
+  // If some rows would do for all of them, none goes without.
+  claim every rows: List<Entry> {
+    if layout.shape.fits(rows)
+        and verdict.ranks(rows) == ranks
+        and are_labeled(rows, values, wanted) {
+      result.count(id => id is not none) >= wanted.size
+    }
+  }
+
   labels = with_ranks(values, layout.kinds.map(kind => kind.rank))
   wanted_labels = with_ranks(wanted, ranks)
-  hand_out(largest(layout, labels, wanted_labels), labels, wanted_labels)
+  found = largest(layout, labels, wanted_labels)
+  prove every rows: List<Entry> {
+    if layout.shape.fits(rows)
+        and verdict.ranks(rows) == ranks
+        and are_labeled(rows, values, wanted) {
+      found.count(id => id is not none) >= wanted.size
+    }
+  } by {
+    fitting_rows_are_listed(layout, rows)
+    prove are_labeled(rows, labels, wanted_labels)
+    prove can_hold(layout, labels, wanted_labels)
+  }
+
+  found
 }
 
 fn with_ranks<Value: Copy + Owned>(values: [Value], ranks: [Size]) -> List<(Size, Value)> {
   require values.size == ranks.size
+  claim result.size == values.size
+    and every at, label in result { label == (ranks[at], values[at]) }
 
   List.filled_by(values.size, at => (ranks[at], values[at]))
 }
@@ -67,14 +99,23 @@ fn ceiling<Label: Key + Copy + Owned>(
   wanted: [Label],
   scarce: Set<Label>,
 ) -> Int {
+  claim is_unbeaten(layout, labels, wanted, result)
+
   var space = Room(layout), fitted = 0
   for id, label in labels {
+    invariant space.is_for(layout) and fitted == space.held.size
+    invariant shuts_out(layout, labels[..id], scarce, space.held)
+
     while scarce.has(label) and space.fits(id) {
+      invariant space.is_for(layout) and fitted == space.held.size
+      invariant shuts_out(layout, labels[..id], scarce, space.held)
+
       space.add(id)
       fitted += 1
     }
   }
 
+  proof cut_is_unbeaten(layout, labels, wanted, scarce, space.held)
   fitted + wanted.count(label => not scarce.has(label))
 }
 
@@ -148,4 +189,42 @@ fn fill(edit pipes: List<Pipe>, node_count: Size) -> List<Bool> {
   }
 
   added.is_source_side
+}
+
+// What a choice is measured against. These definitions are only for claims.
+
+// No answer holds more than `count` of the wanted labels.
+pub spec fn is_unbeaten<Label: Key + Copy + Owned>(
+  layout: Layout,
+  labels: [Label],
+  wanted: [Label],
+  count: Int,
+) -> Bool {
+  every held: List<Label> {
+    every common: List<Label> {
+      if can_hold(layout, labels, held)
+          and verdict.is_within(common, held)
+          and verdict.is_within(common, wanted) {
+        common.size <= count
+      }
+    }
+  }
+}
+
+// Some rows that fit in an answer have just the labels in `held`.
+pub spec fn can_hold<Label: Key + Copy + Owned>(
+  layout: Layout,
+  labels: [Label],
+  held: [Label],
+) -> Bool {
+  any rows: List<Entry> { layout.shape.fits(rows) and are_labeled(rows, labels, held) }
+}
+
+pub spec fn are_labeled<Label: Key + Copy + Owned>(
+  rows: [Entry],
+  labels: [Label],
+  held: [Label],
+) -> Bool {
+  rows.size == held.size
+    and every at, row in rows { row.id < labels.size and labels[row.id] == held[at] }
 }

@@ -106,6 +106,8 @@ pub fn find(layout: Layout, returned: [Size?]) -> Repair {
 
 // The rank at each place, which is the same in every legal answer.
 pub fn ranks_by_place(layout: Layout) -> List<Size> {
+  claim result == verdict.ranks(layout.shape.sample)
+
   find(layout, []).answer.map(pick => layout.kinds[pick.id].rank)
 }
 
