@@ -27,8 +27,12 @@ pub fn Projection.order_by<Row: Copy + Owned, Value: Key + Copy + Owned, K: Orde
   key: pure fn(Row) -> K,
   direction: Direction = :ascending,
 ) -> Projection<Row, Value> fails NotANumber {
-  query = @query.order_by(at => key(@qualifying[at]), direction)
-  Projection { ..self, query }
+  spec rows = (old self).rows()
+
+  claim fails == any row in rows { key(row) != key(row) }
+  claim if fails NotANumber { at } { rows.find_where(row => key(row) != key(row)) == at }
+
+  @order_by_optional(row => some(key(row)), :last, direction)
 }
 
 // Adds a sort key that some rows lack. Those tie with each other.
@@ -38,6 +42,12 @@ pub fn Projection.order_by_optional<Row: Copy + Owned, Value: Key + Copy + Owned
   nulls: Nulls,
   direction: Direction = :ascending,
 ) -> Projection<Row, Value> fails NotANumber {
+  spec rows = (old self).rows()
+
+  claim fails == any row in rows { key(row) != key(row) }
+  claim if fails NotANumber { at } { rows.find_where(row => key(row) != key(row)) == at }
+
+  prove every at, row in rows { identical(rows[@query.rows()[at]], row) }
   query = @query.order_by_optional(at => key(@qualifying[at]), nulls, direction)
   Projection { ..self, query }
 }

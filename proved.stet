@@ -1,5 +1,8 @@
 // This file is only here for its proofs, and the package's users can't import it. It uses the
 // package as a tester would, and says what's legal from the tester's rows and calls alone.
+
+part proved_shown
+
 import ./ties { Count, Direction, Nulls, Projection, Query, Role }
 
 pub data Player { name: Text, team: Text?, score: Int, age: Int? }
@@ -197,8 +200,4 @@ proof fn same_cap(query: Query<Player>, calls: [Call], ordering: [Player]) {
       count_same(front, other => query.is_same_group(other, last), other => other.team == last.team)
     }
   }
-}
-
-pub fn accepts_names(players: [Player], returned: [Text]) -> Bool {
-  Projection.of(players, player => player.name).accepts(returned)
 }
