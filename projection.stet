@@ -95,12 +95,27 @@ pub fn Projection.accepts(self, returned: [Value]) -> Bool {
 
 // Fails with the report unless the returned values are legal.
 pub fn Projection.verify(self, returned: [Value]) fails Report<Value, PlaceSet> {
+  claim succeeds == @is_obtainable(returned)
+
   report = @check(returned)
   if not report.is_legal { fail report }
 }
 
 // Gives the verdict, the nearest legal answer, and how the returned values differ from it.
 pub fn Projection.check(self, returned: [Value]) -> Report<Value, PlaceSet> {
+  claim result.is_legal == @is_obtainable(returned)
+  claim @is_obtainable(result.nearest) and result.marks_difference(returned)
+
+  // No legal answer has fewer missing or surplus values, however its difference is marked.
+  claim every other: Report<Value> {
+    if @is_obtainable(other.nearest) and other.marks_difference(returned) {
+      result.missing.size <= other.missing.size and result.surplus.size <= other.surplus.size
+    }
+  }
+
+  // A legal answer gets no marks, and an illegal one gets some.
+  claim result.is_legal == (result.missing.size + result.surplus.size + result.misplaced.size == 0)
+
   if @accepts(returned) {
     return Report { is_legal: true, missing: [], surplus: [], misplaced: [], nearest: returned }
   }
@@ -114,6 +129,7 @@ pub fn Projection.check(self, returned: [Value]) -> Report<Value, PlaceSet> {
   }
 
   report = reports.build(false, repair, plan, @values, returned)
+  proof shown_report_is_true(self, plan, repair, report, returned, ids)
   shown_notes.rewrite(report, repair.answer, plan, @values)
 }
 

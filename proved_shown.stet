@@ -11,6 +11,17 @@ pub fn accepts_names(players: [Player], calls: [Call], returned: [Text]) -> Bool
   query.accepts(returned)
 }
 
+// Some ordering of the ties shows a report's nearest names, and `verify` passes them.
+pub fn nearest_names(players: [Player], calls: [Call], returned: [Text]) -> List<Text> {
+  claim succeeds and can_show(players, calls, result)
+
+  query = build_names(players, calls)
+  nearest = query.check(returned).nearest
+  proof same_names(query, players, calls, nearest)
+  query.verify(nearest)
+  nearest
+}
+
 spec fn can_show(players: [Player], calls: [Call], returned: [Text]) -> Bool {
   any ordering: List<Player> {
     is_permutation(ordering, players)

@@ -15,6 +15,8 @@ pub fn most_rows<Value: Key + Copy + Owned>(
   values: [Value],
   returned: [Value],
 ) -> List<Size> {
+  claim matching.is_unbeaten(layout, values, returned, result.size)
+
   matching.largest(layout, values, returned, rows_in_place(layout, values, returned))
     .filter_map(id => id)
 }
@@ -48,6 +50,8 @@ pub fn rows<Value: Key + Copy + Owned>(
   returned: [Value],
   chosen: [Size],
 ) -> List<Size?> {
+  claim matching.are_rows_for(result, values, returned)
+
   // If it can't matter which look-alike is used, the order is free to decide among all the rows.
   // That gives the fewest misplaced values.
   usable = if are_interchangeable(layout, values) {
@@ -93,20 +97,34 @@ fn keep_in_order<Value: Key + Copy + Owned>(
   returned: [Value],
   usable: [Size],
 ) -> List<Size?> {
+  require every id in usable { id < values.size }
+  claim matching.are_rows_for(result, values, returned)
+
   var rotas = Map<Value, List<Rota>>()
   for value, ids in usable.group_by(id => values[id]) {
-    rotas[value] = ids.chunks_by(id => layout.kinds[id].rank).map(tied => Rota { ids: tied })
+    invariant are_rotas_of(rotas, values)
+
+    prove matching.all_have(ids, values, value)
+    ties = ids.chunks_by(id => layout.kinds[id].rank)
+    prove every tied in ties { matching.all_have(tied, values, value) }
+    rotas[value] = ties.map(tied => Rota { ids: tied })
   }
 
   // Each value is offered a row from each of several ties. The worst comes first, so that no two of
   // them are in order, and only one can be kept.
   var offers = List<Returned>(), offered_to = List<Size>()
   for at, value in returned {
+    invariant are_rotas_of(rotas, values) and are_offers_for(offers, offered_to, values, returned)
+
     edit ties = rotas.get(value) else continue
     tries = min(max(fewest_tries, total_tries / returned.size), ties.size)
     earlier = ties.partition_point(tie => layout.tie_of(tie.ids[0]).places.end <= at)
     first = (earlier - tries / 2).clamp(0, ties.size - tries)
-    for edit tie in reverse ties[first..first + tries] {
+    for index in reverse first..first + tries {
+      invariant every tie in ties { matching.all_have(tie.ids, values, value) }
+      invariant are_offers_for(offers, offered_to, values, returned)
+
+      edit tie = ties[index]
       offers.push(Returned { at: offers.size, id: tie.ids[tie.turns % tie.ids.size] })
       offered_to.push(at)
       tie.turns += 1
@@ -116,4 +134,29 @@ fn keep_in_order<Value: Key + Copy + Owned>(
   var kept = List<Size?>.filled(returned.size, none)
   for offer in in_order.longest(layout, offers) { kept[offered_to[offer.at]] = offer.id }
   kept
+}
+
+// What's offered. These definitions are only for claims.
+
+spec fn are_rotas_of<Value: Key + Copy + Owned>(
+  rotas: Map<Value, List<Rota>>,
+  values: [Value],
+) -> Bool {
+  every value, ties in rotas {
+    every tie in ties { matching.all_have(tie.ids, values, value) }
+  }
+}
+
+spec fn are_offers_for<Value: Key + Copy + Owned>(
+  offers: [Returned],
+  offered_to: [Size],
+  values: [Value],
+  returned: [Value],
+) -> Bool {
+  offers.size == offered_to.size and every at, offer in offers {
+    offer.at == at
+      and offer.id < values.size
+      and offered_to[at] < returned.size
+      and values[offer.id] == returned[offered_to[at]]
+  }
 }

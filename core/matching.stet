@@ -82,9 +82,19 @@ pub fn hand_out<Label: Key + Copy + Owned>(
   labels: [Label],
   wanted: [Label],
 ) -> List<Size?> {
+  claim are_rows_for(result, labels, wanted)
+
   var waiting = Map<Label, List<Size>>(), given = List<Size?>()
-  for id in reverse ids { waiting.get_or_insert(labels[id], []).push(id) }
-  for label in wanted {
+  for id in reverse ids {
+    invariant every label, rows in waiting { all_have(rows, labels, label) }
+
+    waiting.get_or_insert(labels[id], []).push(id)
+  }
+
+  for at, label in wanted {
+    invariant every other, rows in waiting { all_have(rows, labels, other) }
+    invariant are_rows_for(given, labels, wanted[..at])
+
     given.push(if edit waiting.get(label) is some(rows) { rows.pop() } else { none })
   }
 
@@ -192,6 +202,25 @@ fn fill(edit pipes: List<Pipe>, node_count: Size) -> List<Bool> {
 }
 
 // What a choice is measured against. These definitions are only for claims.
+
+// Each row that was found has the label that it was found for.
+pub spec fn are_rows_for<Label: Key + Copy + Owned>(
+  found: [Size?],
+  labels: [Label],
+  wanted: [Label],
+) -> Bool {
+  found.size == wanted.size and every at, row in found {
+    if row is some(id) { id < labels.size and labels[id] == wanted[at] }
+  }
+}
+
+pub spec fn all_have<Label: Key + Copy + Owned>(
+  ids: [Size],
+  labels: [Label],
+  label: Label,
+) -> Bool {
+  every id in ids { id < labels.size and labels[id] == label }
+}
 
 // No answer holds more than `count` of the wanted labels.
 pub spec fn is_unbeaten<Label: Key + Copy + Owned>(

@@ -15,6 +15,13 @@ pub fn rewrite<Value: Key + Copy + Owned>(
   layout: Layout,
   values: [Value],
 ) -> Report<Value, PlaceSet> {
+  claim result.is_legal == report.is_legal and result.nearest == report.nearest
+  claim result.missing.size == report.missing.size and result.surplus.size == report.surplus.size
+  claim result.taken_out() == report.taken_out() and result.put_in() == report.put_in()
+  claim every returned: List<Value> {
+    if report.marks_difference(returned) { result.marks_difference(returned) }
+  }
+
   is_required = required_places(layout, values, answer)
   reasons = reasons_left_out(layout, values, answer)
   places = places_of(layout, values, Set.of(report.misplaced.map(it => it.row)))

@@ -23,3 +23,52 @@ proof fn shown_answer_has_rows<Row: Copy + Owned, Value: Key + Copy + Owned>(
     prove matching.are_labeled(query.numbered(positions), projection.values, answer)
   }
 }
+
+proof fn shown_report_is_true<Row: Copy + Owned, Value: Key + Copy + Owned>(
+  projection: Projection<Row, Value>,
+  plan: Layout,
+  repair: Repair,
+  report: Report<Value>,
+  returned: [Value],
+  ids: [Size?],
+) {
+  require projection.query.is_laid_out(plan), returned.size <= 1 << 48
+  require matching.are_rows_for(ids, projection.values, returned), repair.is_nearest(plan, ids)
+  require reports.shows(report, repair, plan, projection.values, returned)
+  require matching.is_unbeaten(
+    plan,
+    projection.values,
+    returned,
+    returned.size - repair.rejects.size,
+  )
+  claim projection.is_obtainable(report.nearest) and report.marks_difference(returned)
+  claim if report.missing.size + report.surplus.size + report.misplaced.size == 0 {
+    report.nearest == returned
+  }
+
+  claim every other: Report<Value> {
+    if projection.is_obtainable(other.nearest) and other.marks_difference(returned) {
+      report.missing.size <= other.missing.size and report.surplus.size <= other.surplus.size
+    }
+  }
+
+  reports.shown_repair_marks_difference(report, repair, plan, projection.values, returned, ids)
+  rows = nearest.entries_of(plan, repair.answer)
+  name_an_answer(projection.query, plan.shape, rows)
+  prove projection.shows(projection.query.named(rows), report.nearest)
+  reports.nothing_marked(returned)
+  reports.nothing_marked(report.nearest)
+  reports.both_sides_add_up(report, returned)
+  prove every other: Report<Value> {
+    if projection.is_obtainable(other.nearest) and other.marks_difference(returned) {
+      report.missing.size <= other.missing.size and report.surplus.size <= other.surplus.size
+    }
+  } by {
+    reports.both_sides_add_up(other, returned)
+    shown_answer_has_rows(projection, plan, other.nearest)
+    prove other.nearest.size == report.nearest.size
+    prove matching.can_hold(plan, projection.values, other.nearest)
+    prove verdict.is_within(other.shared(returned), other.nearest)
+    prove verdict.is_within(other.shared(returned), returned)
+  }
+}
