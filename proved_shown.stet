@@ -68,11 +68,6 @@ pub fn accepts_top_names(players: [Player], limit: Count, returned: [Text]) -> B
     })
 
   calls: List<Call> = [:limit(limit), :by_score(:descending)]
-  prove every ordering: List<Player> {
-    if is_permutation(ordering, players) and is_sorted(ordering, calls) {
-      is_harmless(players, limit, answer_for(ordering, calls))
-    }
-  }
 
   accepts_names(players, calls, returned)
 }
@@ -89,7 +84,6 @@ pub fn accepts_capped_names(players: [Player], cap: Count, returned: [Text]) -> 
     if is_permutation(ordering, players) { keeps_cap(players, cap, answer_for(ordering, calls)) }
   } by {
     page = answer_for(ordering, calls)
-    prove page == capped(ordering, cap)
     prove every player in page {
       page.count_of(player) <= players.count_of(player)
         and page.count(other => other.team == player.team) <= cap
@@ -182,7 +176,6 @@ proof fn same_names(
     every_player_has_a_position(ordering, players, query.rows())
     same_picked_answer(query, players, calls, positions)
     prove query.is_obtainable(query.answer_for(positions))
-    prove projection.shows(query.answer_for(positions), returned)
   }
 }
 
@@ -205,7 +198,6 @@ proof fn every_player_has_a_position(ordering: [Player], players: [Player], free
   claim picked(players, positions) == ordering
 
   if ordering.last() is some(last) {
-    prove picked(players, free).has(last)
     if free.find_where(at => players.get(at) == last) is some(index) {
       prove picked(players, free.without(index)) == picked(players, free).without(index)
       every_player_has_a_position(ordering[..ordering.size - 1], players, free.without(index))

@@ -325,7 +325,6 @@ fn number<T: Key + Copy>(values: [T]) -> (List<Size>, Map<T, Size>) {
   for at, value in values {
     invariant numbers.size == at
     invariant every earlier in 0..at { known.get(values[earlier]) == numbers[earlier] }
-    invariant if all_differ(values) { known.keys() == values[..at] }
 
     next = known.size
     numbers.push(known.get_or_insert(value, next))

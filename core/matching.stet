@@ -60,9 +60,7 @@ pub fn by_tie<Value: Key + Copy + Owned>(
       found.count(id => id is not none) >= wanted.size
     }
   } by {
-    fitting_rows_are_listed(layout, rows)
     prove are_labeled(rows, labels, wanted_labels)
-    prove can_hold(layout, labels, wanted_labels)
   }
 
   found

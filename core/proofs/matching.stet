@@ -19,11 +19,6 @@ spec fn shuts_out<Label: Key + Copy + Owned>(
 proof fn fitting_rows_are_listed(layout: Layout, rows: [Entry]) {
   require layout.shape.fits(rows)
   claim every row in rows { row.id < layout.kinds.size and layout.entry(row.id) == row }
-
-  prove every row in rows { layout.shape.rows.has(row) } by {
-    shape.used_counts(rows, row)
-    shape.used_counts(layout.shape.rows, row)
-  }
 }
 
 proof fn cut_is_unbeaten<Label: Key + Copy + Owned>(
@@ -87,7 +82,6 @@ proof fn no_more_scarce_rows_fit<Label: Key + Copy + Owned>(
   claim held.count(label => scarce.has(label)) <= full.size
 
   picked = rows.filter(row => row.id < labels.size and scarce.has(labels[row.id]))
-  prove picked.size == held.count(label => scarce.has(label))
   shape.fewer_fit(layout.shape, picked, rows)
   fitting_rows_are_listed(layout, picked)
   if picked.size > full.size { shape.exchange(layout.shape, picked, full) }

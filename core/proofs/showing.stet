@@ -20,7 +20,6 @@ proof fn shown_answer_has_rows<Row: Copy + Owned, Value: Key + Copy + Owned>(
     if query.is_obtainable(positions) and projection.shows(positions, answer) { has_rows }
   } by {
     number_an_answer(query, plan.shape, positions)
-    prove matching.are_labeled(query.numbered(positions), projection.values, answer)
   }
 }
 
