@@ -49,17 +49,7 @@ A key or a group has to depend on its row alone, since duplicates share one. So 
 
 Keys are compared with `<`, so text goes by its bytes. To match another collation, return a key that does, such as `name.lower_ascii()`. A key with a NaN in it fails with `NotANumber`.
 
-## Limits
-- **Returned rows are compared whole.** They can't leave out columns, since the sort keys and the group are worked out from the row. A query that returns only unique ids can use the ids as its rows. One that hides its sort key, so that rows of different ranks look the same, has to return the key too.
-- **A row can't hold a float.** It can be of any type that can be a Map's key. So for search results, use the ids as the rows and look up their scores. That leaves the returned scores unchecked.
-
-```stet
-test "the two best hits" {
-  scores = Map<Text, F64>.of_pairs([("a", 0.9), ("b", 0.5), ("c", 0.5)])
-  query = Query.of(scores.keys()).order_by(id => scores[id], :descending).limit(2)
-  expect query.accepts(["a", "c"]) and not query.accepts(["b", "c"])
-}
-```
+A `Query` compares returned rows whole, and a row can be of any type that can be a Map's key. If your query leaves out columns, or its rows hold floats, use a `Projection`, below.
 
 ## Asking about it
 | Call | What it returns |
@@ -71,7 +61,64 @@ test "the two best hits" {
 
 Positions count from 0. The nearest answer has the fewest missing and surplus rows, and then the fewest misplaced ones. As in a diff, a row is misplaced only if it's out of order, and not when a missing or surplus row has shifted it.
 
-Each call takes O(n log n) time, however large a tie is. Checking a million rows takes about two seconds.
+Each call on a `Query` takes O(n log n) time, however large a tie is. Checking a million rows takes about two seconds.
+
+## Returning only some columns
+For a query such as `SELECT city FROM people ORDER BY score DESC LIMIT 3`, start with `Projection.of(rows, show)`. `show` is a `pure fn` that gives what a row shows: a column, a tuple of them, or anything worked out from that row. The other calls are the same as a `Query`'s. Keys and groups still use the whole row, and what's returned, the standings and the reports are in shown values.
+
+```stet
+import local/ties { Projection }
+
+data Person { city: Text, score: Int }
+
+test "the cities of the top three" {
+  people = [("Oslo", 9), ("Lima", 8), ("Oslo", 7), ("Rome", 7)]
+    .map(((city, score)) => Person { city, score })
+
+  query = Projection.of(people, person => person.city)
+    .order_by(person => person.score, :descending)
+    .limit(3)
+
+  expect "{query.check(["Oslo", "Lima", "Oslo"])}" == "legal"
+  expect not query.accepts(["Lima", "Oslo", "Rome"])
+
+  oslo = query.standings()[0]
+  expect (oslo.copies, oslo.at_least, oslo.at_most) == (2, 1, 2)
+  expect oslo.places is some(places) and "{places}" == "0, 2"
+}
+```
+
+Rows that show the same value are *look-alikes*. They're never merged, and each accounts for one returned value at most.
+
+- **The standings** list each value once, where its best row would be. Its places may have gaps, so they're a `PlaceSet`, which has `has(at)` and `runs()`, and prints as in "0, 3 to 5". The types are `Standing<Value, PlaceSet>` and `Report<Value, PlaceSet>`, and their `row` fields hold values.
+- **A missing value** says that a tied row would also do only if one that shows something else could take its place.
+- **A surplus value** doesn't qualify if no row shows it, and was returned too often if the nearest answer has all its copies. Otherwise its reason is that of a look-alike that the nearest answer leaves out.
+
+With 100,000 rows, a call usually takes under half a second. The slowest that we've found, where look-alikes link 50,000 capped groups in one tie, takes about a second and a half.
+
+### Scores and other floats
+A `Projection`'s rows may hold floats, and a NaN fails only in a sort key. A shown value can't hold one, since it has to be a Map's key. So to check returned scores, round them on both sides with the same function:
+
+```stet
+data Hit { title: Text, score: F64 }
+
+// The title, and the score in whole hundredths. That's none for a NaN.
+fn rounded(hit: Hit) -> (Text, Int?) { (hit.title, (hit.score * 100.0).round().to_int()) }
+
+test "the two best hits, with their scores" {
+  hits = [("x", 0.9), ("y", 0.5), ("x", 0.5)].map(((title, score)) => Hit { title, score })
+  query = Projection.of(hits, rounded).order_by(hit => hit.score, :descending).limit(2)
+
+  returned = [Hit { title: "x", score: 0.9000001 }, Hit { title: "x", score: 0.4999999 }]
+  expect "{query.check(returned.map(rounded))}" == "legal"
+}
+```
+
+The rows are still sorted by their exact scores. Two scores that are close can round differently if they're on either side of a half, such as 0.125.
+
+### Limits
+- **A report may have more misplaced values than the fewest,** if some look-alikes differ in rank or group. That's likeliest when values came back far from their places. It always has the fewest missing and surplus ones. A legal answer with one value dropped or added gets one mark, and where nothing ties, an offset that's out by one gets two at most.
+- **A misplaced value's note names ten runs of places at most,** and then says "and others up to" the last. Its `places` has them all. So a test that fails by `verify` may have too many raw fields to print, while the listing below stays in proportion to the rows.
 
 ## Reading a report
 A report prints as "legal", or as the counts, the nearest answer and then the surplus rows. It shows two rows of the nearest answer on each side of a missing or misplaced row, and of each surplus row's gap. That gap is just after the last unmarked row that was returned before it, or at the start if there's none. No row is shown twice, and each run of hidden rows is one "...".
@@ -88,7 +135,7 @@ expect "{query.check(returned)}" == "legal"
 That failure starts with the counts, as in `illegal: 5 missing, 5 surplus, 0 misplaced`. `stet test` cuts a long listing short on the screen, but all of it is in the file that it names after `whole values:`. It doesn't name one if you pass `-v`.
 
 ## What's proved
-These hold for any number of rows. The claims are in ties.stet and proved.stet, and are in terms of the caller's rows, keys and groups.
+These hold for any number of rows. The claims are in ties.stet and proved.stet, and are in terms of the caller's rows, keys and groups. They're about a `Query`, and the next section is about a `Projection`.
 
 **The verdict**
 - `accepts`, `verify` and `is_legal` accept every answer that some ordering of the ties gives, and no other. Duplicates count as many times as they appear. `accepts` never panics.
@@ -125,6 +172,27 @@ These hold for any number of rows. The claims are in ties.stet and proved.stet, 
 - Which of several equally near answers is given, and the order of tied rows in the standings.
 - All printed text, that text rows with different spaces, tabs or line breaks look different, that every mark is shown with the rows around it, and that a printed report's size is in proportion to its rows.
 - What a failed test prints (test/failure_text.sh).
-- That a key or a group that isn't pure is refused (test/impure_keys.sh).
+- That a key, a group or a `show` that isn't pure is refused (test/impure_keys.sh).
 
 The verdict, the standings and the marks are also compared with a model that tries every ordering of the ties. It runs on thousands of small queries, on random ones of up to nine rows, and on ones of up to six rows with any keys and groups. The random ones are built by calls in a shuffled order. A second model, which counts, checks the reports on up to 300 rows.
+
+## What's proved of shown values
+The claims are in projection.stet and proved_shown.stet. They hold for any number of rows, and stop where those above do. The values there are numbers and text.
+
+**Checked on every call.** The search for which look-alike accounts for each value isn't proved. Each call checks what it found, and panics if that's wrong: it passes accepted rows to the verdict on whole rows, and compares their number with a limit that no answer can beat. It's proved that those checks are enough, so whenever a call returns:
+- `accepts`, `verify` and `is_legal` accept the values just if some ordering of the ties shows them, whatever order the calls come in.
+- Hiding columns doesn't make a legal answer illegal.
+- Accepted names of top scorers are those of a page that has every copy of each row that's better than one of its own. Under a cap, each name can be given a row of its own, with no group over the cap.
+- No legal answer has fewer missing or surplus values than the nearest one.
+- A legal answer gets no marks, and an illegal one gets some.
+
+**Proved, whatever the search finds**
+- The nearest answer to illegal values is legal, and the marks are the whole difference.
+- A sort key is refused just if it has a NaN, whatever the other columns hold, and `NotANumber` names the first such row.
+
+**Only tested**
+- That those checks never panic, on up to 100,000 rows (test/large_shown.stet).
+- The standings, and every note: which missing values are required, each surplus value's reason, and a misplaced value's places.
+- The number of misplaced values: that it's the fewest if look-alikes share their rank and group, and the marks for a dropped value, an added one and an offset that's out by one.
+
+The verdict, the standings and the reports are compared with what the first model's answers show, on the same small queries and on random ones of up to nine rows.
