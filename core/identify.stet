@@ -15,6 +15,7 @@ pub fn most_rows<Value: Key + Copy + Owned>(
   values: [Value],
   returned: [Value],
 ) -> List<Size> {
+  require values.size == layout.kinds.size
   claim matching.is_unbeaten(layout, values, returned, result.size)
 
   matching.largest(layout, values, returned, rows_in_place(layout, values, returned))
@@ -50,6 +51,7 @@ pub fn rows<Value: Key + Copy + Owned>(
   returned: [Value],
   chosen: [Size],
 ) -> List<Size?> {
+  require values.size == layout.kinds.size
   claim matching.are_rows_for(result, values, returned)
 
   // If it can't matter which look-alike is used, the order is free to decide among all the rows.
