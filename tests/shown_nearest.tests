@@ -39,6 +39,20 @@ test "a legal answer with one value dropped or added gets one mark" (seed: u32) 
   }
 }
 
+test "in a few crowded ties, any value that's added at any place gets one mark" (seed: u32) {
+  set_time_limit(120s)
+  var rng = random.new(seed)
+  scene = shown_model.crowded_scene(8 + rng.below(16), 2 + rng.below(2), edit rng)
+  (query, legal) = (scene.query(), scene.shown(scene.some_rows(edit rng)))
+  for at in 0..=legal.size {
+    for value in scene.values() {
+      var added = copy legal
+      added.insert(at, value)
+      expect count_marks(query.check(added)) == (1, 0)
+    }
+  }
+}
+
 test "where nothing ties, an offset that's out by one gets two marks at most" (seed: u32) {
   var rng = random.new(seed)
   for size in 2..20 {

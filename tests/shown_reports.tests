@@ -31,6 +31,12 @@ test "a tied row that shows the same value isn't offered as another choice" {
   expect names("a5 a5 b1").limit(1).check([]).missing.map(it => it.is_required) == [true]
 }
 
+test "only as many copies are required as a tie still needs" {
+  query = names("a5 a5 a5 b5").limit(2)
+  expect query.check([]).missing.map(it => (it.row, it.is_required)) == [("a", true), ("a", false)]
+  expect query.check(["a"]).missing.map(it => it.is_required) == [false]
+}
+
 test "a value is misplaced, and not surplus, if a look-alike makes room for it" {
   report = names("a9 b9 a5 c5").offset(1).limit(2).check(["a", "b"])
   expect report.nearest == ["b", "a"] and marks(report) == (0, 0, 1)
