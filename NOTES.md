@@ -1,7 +1,7 @@
 # Notes
 
 ## Open questions
-- **How many places should a misplaced value's note name?** A report is to print as it does for whole rows, where the note names every place. But two values that alternate over 100,000 rows have 50,000 runs of places each, and naming them all in each note would take gigabytes, against rule 9. Here that rule wins: a note names the first ten runs, and then says "and others up to 99998". The report's `places` and the standings still have them all.
+- **Should long text rows be shortened even if that hides a difference in their whitespace?** Every row of more than 60 columns is to be shortened. But a long text and the same text with a space at its end would then look alike, against rule 8. Here that rule wins: if a report lists text rows that differ only in whitespace, and that would look alike when shortened, it prints those rows whole. Rows that also differ in something else are shortened, and so are records, so those may look alike.
 
 ## Rules that must always hold
 1. An answer that some ordering of the ties gives is never rejected.
@@ -17,6 +17,8 @@
 11. Hiding a column never makes a legal answer illegal, and never excuses leaving out a strictly better row or passing a group's cap.
 12. A legal answer with one value dropped or added gets one mark. Where nothing ties, an offset that's out by one gets two at most.
 13. Every note in a report is true.
+14. A row of 60 columns or fewer is never shortened, and whatever is shortened ends in "...".
+15. Shortening changes nothing else: not the verdict, the counts, the marks, the notes or which rows are listed.
 
 ## Other rules
 - If several legal answers are equally near, the report gives one of them, and the same one each time.
@@ -30,5 +32,6 @@
 - A cap or a limit of 0, or an offset past the end, makes the empty answer the only legal one.
 - A negative cap, offset or limit is the caller's mistake, and panics. So does a second cap, since the answer would depend on which came first. A second offset or limit replaces the first.
 - Float keys tie only if they're equal, with no tolerance. 0.0 and -0.0 tie.
-- A printed report lines up its notes, except after a row of more than 120 columns, which is still printed whole. Quotes and escapes count toward that width. A control character or a direction mark that hasn't been escaped prints as U+FFFD.
+- A report lines up its notes after the rows as they're printed, except after one that's printed whole and takes more than 120 columns. Quotes and escapes count toward a row's width. A control character or a direction mark that hasn't been escaped prints as U+FFFD.
 - In a text row, Unicode's whitespace from U+00A0 up prints as an escape. Nothing else is escaped beyond what a list does, so a zero-width character is invisible, and text inside a record prints as the record prints it.
+- Shortening treats a flag or a joined emoji as one character. It only keeps escapes whole in a text row, so a record may be cut in the middle of one.
