@@ -1,0 +1,43 @@
+// Shortens a printed row that's too wide to take in at a glance.
+
+import unicode
+
+const widest_whole_row = 60
+const ellipsis = "..."
+
+// As much of the row's start as fits, and then "...", or none if the row is narrow enough already.
+// If it has escapes, every backslash in it is part of one.
+pub fn shorten(row: Str, has_escapes: Bool) -> Text? {
+  claim (result is none) == (unicode.display_width(row) <= 60)
+  claim if result is some(short) { short.ends_with("...") }
+
+  if unicode.display_width(row) <= widest_whole_row { return none }
+
+  fits = unicode.truncate(row, widest_whole_row - ellipsis.size, "").size
+  end = if has_escapes { outside_escapes(row, fits) } else { fits }
+  "{row[..end]}{ellipsis}"
+}
+
+// Moves a cut back, if it's in the middle of an escape. This reads from the start, since a
+// backslash may be the end of an escape too.
+fn outside_escapes(row: Str, cut: Size) -> Size {
+  var at: Size = 0
+  while row.bytes[at..cut].find('\\') is some(skipped) {
+    start = at + skipped
+    at = start + escape_size(row[start..])
+
+    // A few signs, such as U+0600, make one character with whatever comes after them.
+    if at > cut { return unicode.grapheme_start(row, start) }
+  }
+
+  cut
+}
+
+// `rest` starts with an escape, such as \n, \x09 or \u{a0}.
+fn escape_size(rest: Str) -> Size {
+  match rest[1] {
+    'x' => 4
+    'u' => rest.find_or_end('}') + 1
+    else => 2
+  }
+}
