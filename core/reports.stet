@@ -7,6 +7,7 @@ import unicode
 import ./layout { Layout, Places }
 import ./nearest { Pick, Reason, Repair }
 import ./place_sets { PlaceSet }
+import ./shortening
 
 // `nearest` is a legal answer with the fewest missing and surplus rows, and among those, the fewest
 // misplaced ones. If the returned rows are legal, it's the same as them and nothing is marked.
@@ -114,7 +115,13 @@ spec fn has_no_repeats(marks: [Size]) -> Bool {
 }
 
 pub Report<Row: Shown, Where: Whereabouts> is Shown {
-  fn text(self) -> Text { @describe(row => row_text(row)) }
+  fn text(self) -> Text {
+    if @is_legal { return "legal" }
+
+    var lines = @lines(row => row_text(row))
+    shorten_rows(edit lines)
+    @listing(lines)
+  }
 }
 
 // A row prints as it does inside a list, where text is quoted and escaped.
@@ -132,14 +139,64 @@ fn row_text<Row: Shown>(row: Row) -> Text {
 // before U+00A0 are the plain space and control characters.
 fn is_lookalike(c: Char) -> Bool { c >= '\u{a0}' and c.is_space() }
 
+// Shortens each row that's too wide, unless that would hide the whitespace that tells two text rows
+// apart. A tester would be told that a row is missing, and that what seems the same row is surplus.
+fn shorten_rows<Row: Shown>(edit lines: List<Line<Row>>) {
+  var twins = Map<Likeness, List<(Size, Text)>>()
+  for at, edit line in lines {
+    row = line.row else continue
+    if not shortening.is_too_wide(line.text) { continue }
+
+    // Only a text row prints as something other than its own text.
+    own_text = "{row}"
+    is_text = line.text != printf.replace_control_chars(own_text)
+    short = shortening.shorten(line.text, has_escapes: is_text)
+    whole = replace(edit line.text, short)
+    if is_text {
+      twins.get_or_insert(likeness(own_text, short), []).push((at, whole))
+    }
+  }
+
+  for _, rows in twins {
+    if rows.all(((_, whole)) => whole == rows[0].1) { continue }
+    for (at, whole) in rows { lines[at].text = whole }
+  }
+}
+
+// Text rows share this if they look alike when shortened, and differ in whitespace at most.
+data Likeness { visible: Text, without_whitespace: Text }
+
+fn likeness(row: Str, short: Str) -> Likeness {
+  Likeness {
+    visible: without(short, c => unicode.is_default_ignorable(c)),
+    without_whitespace: without(row, c => c.is_space()),
+  }
+}
+
+fn without(text: Str, is_dropped: fn(Char) -> Bool) -> Text {
+  var rest = ""
+  for c in text.chars {
+    if not is_dropped(c) { rest.push_char(c) }
+  }
+
+  rest
+}
+
 // How many rows are shown on each side of a marked one, or of a surplus row's gap.
 const context = 2
 
 // The verdict, and for illegal rows, the nearest answer with its marks and then the surplus rows.
-// Long runs of unmarked rows are left out.
+// Long runs of unmarked rows are left out, but all that `show` gives is printed, however long.
 pub fn Report.describe<Row, Where: Whereabouts>(self, show: fn(Row) -> Text) -> Text {
-  if @is_legal { return "legal" }
+  if @is_legal { "legal" } else { @listing(@lines(show)) }
+}
 
+fn Report.listing(self, lines: [Line<Row>]) -> Text {
+  counts = "{@missing.size} missing, {@surplus.size} surplus, {@misplaced.size} misplaced"
+  "illegal: {counts}. The nearest legal answer:\n{align(lines)}"
+}
+
+fn Report.lines<Row, Where: Whereabouts>(self, show: fn(Row) -> Text) -> List<Line<Row>> {
   var marks = Map<Size, Mark>()
   for it in @missing { marks[it.nearest_at] = missing_mark(it.is_required) }
   for it in @misplaced {
@@ -147,16 +204,16 @@ pub fn Report.describe<Row, Where: Whereabouts>(self, show: fn(Row) -> Text) -> 
   }
 
   gaps = @surplus_gaps(marks)
-  var lines = List<Line>(), is_skipping = false
+  var lines = List<Line<Row>>(), is_skipping = false
   for at, row in @nearest {
     is_shown = (any near in max(at - context, 0)..=at + context { marks.has(near) })
       or (any near in max(at + 1 - context, 0)..=at + context { gaps.has(near) })
     if marks.get(at) is some(mark) {
-      lines.push(Line { sign: mark.sign, at: "{at}", row: show(row), note: mark.note })
+      lines.push(Line { sign: mark.sign, at: "{at}", row, text: show(row), note: mark.note })
     } else if is_shown {
-      lines.push(Line { at: "{at}", row: show(row) })
+      lines.push(Line { at: "{at}", row, text: show(row) })
     } else if not is_skipping {
-      lines.push(Line { row: "..." })
+      lines.push(Line { row: none, text: "..." })
     }
 
     is_skipping = not is_shown
@@ -164,11 +221,11 @@ pub fn Report.describe<Row, Where: Whereabouts>(self, show: fn(Row) -> Text) -> 
 
   for it in @surplus {
     note = "surplus: returned at {it.returned_at}, but {it.reason.explanation}"
-    lines.push(Line { sign: "-", row: show(it.row), note })
+    lines.push(Line { sign: "-", row: it.row, text: show(it.row), note })
   }
 
-  counts = "{@missing.size} missing, {@surplus.size} surplus, {@misplaced.size} misplaced"
-  "illegal: {counts}. The nearest legal answer:\n{align(lines)}"
+  for edit line in lines { line.text = printf.replace_control_chars(line.text) }
+  lines
 }
 
 // The gaps in the nearest answer that have a surplus row, where gap n has n rows before it. A
@@ -193,25 +250,25 @@ fn Report.surplus_gaps(self, marks: Map<Size, Mark>) -> Set<Size> {
   gaps
 }
 
-data Line { sign: Text = " ", at: Text = "", row: Text, note: Text = "" }
+// `text` is what's printed for the row. A line with no row stands for those that are left out.
+data Line<Row> { sign: Text = " ", at: Text = "", row: read Row?, text: Text, note: Text = "" }
 
 // A wider row just pushes its own note to the right. If the notes all lined up after it, every line
 // would be as long as the longest row.
 const widest_aligned_row = 120
 
-fn align(take lines: List<Line>) -> Text {
+fn align<Row>(lines: [Line<Row>]) -> Text {
   var at_width = 0, row_width = 0
-  for edit line in lines {
-    line.row = printf.replace_control_chars(line.row)
+  for line in lines {
     at_width = max(at_width, line.at.size)
-    width = unicode.display_width(line.row)
+    width = unicode.display_width(line.text)
     if width <= widest_aligned_row { row_width = max(row_width, width) }
   }
 
   var listing = ""
   for line in lines {
     if not listing.is_empty() { listing.push('\n') }
-    row = unicode.pad_end(line.row, row_width)
+    row = unicode.pad_end(line.text, row_width)
     listing.add("{line.sign}  {line.at.pad_start(at_width)}  {row}  {line.note}".trim_end())
   }
 

@@ -5,13 +5,15 @@ import unicode
 const widest_whole_row = 60
 const ellipsis = "..."
 
-// As much of the row's start as fits, and then "...", or none if the row is narrow enough already.
-// If it has escapes, every backslash in it is part of one.
-pub fn shorten(row: Str, has_escapes: Bool) -> Text? {
-  claim (result is none) == (unicode.display_width(row) <= 60)
-  claim if result is some(short) { short.ends_with("...") }
+pub fn is_too_wide(row: Str) -> Bool { unicode.display_width(row) > widest_whole_row }
 
-  if unicode.display_width(row) <= widest_whole_row { return none }
+// The whole row, or if that's too wide, as much of its start as fits and then "...". If the row has
+// escapes, every backslash in it is part of one.
+pub fn shorten(row: Str, has_escapes: Bool) -> Text {
+  claim if unicode.display_width(row) <= 60 { result == row }
+  claim if unicode.display_width(row) > 60 { result.ends_with("...") }
+
+  if not is_too_wide(row) { return row }
 
   fits = unicode.truncate(row, widest_whole_row - ellipsis.size, "").size
   end = if has_escapes { outside_escapes(row, fits) } else { fits }

@@ -1,10 +1,8 @@
 import random
 
 test "a row is shortened only if it takes more than 60 columns" {
-  expect shorten("", false) is none
-  expect shorten("a".repeat(60), false) is none
-  expect shorten("漢".repeat(30), false) is none
-  expect shorten("e\u{301}".repeat(60), false) is none
+  row = each("", "a".repeat(60), "漢".repeat(30), "e\u{301}".repeat(60))
+  expect shorten(row, false) == row
   expect shorten("a".repeat(61), false) == "{"a".repeat(57)}..."
   expect shorten("漢".repeat(31), false) == "{"漢".repeat(28)}..."
 }
@@ -51,6 +49,5 @@ test "a row keeps as many whole characters and escapes as fit" (seed: u32) {
     if columns <= 57 { start.add(piece) }
   }
 
-  expected: Text? = if columns <= 60 { none } else { "{start}..." }
-  expect shorten(row, true) == expected
+  expect shorten(row, true) == if columns <= 60 { row } else { "{start}..." }
 }

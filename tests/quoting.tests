@@ -1,7 +1,7 @@
 // How a row prints in a report.
-import printf
 import ties { Query }
 import unicode
+import ./shortening_model { shortened, shortened_text }
 
 fn sorted(rows: [Text]) -> Query<Text> { Query.of(rows).order_by(row => row) }
 
@@ -41,7 +41,7 @@ test "an empty row shows, and a row of dots doesn't look like rows left out" {
 }
 
 // What a report shows for a row, when that's all that it lists.
-fn printed<Row: Key + Copy + Owned + Shown>(row: Row) -> Text {
+pub fn printed<Row: Key + Copy + Owned + Shown>(row: Row) -> Text {
   report = "{Query<Row>.of([row]).check([])}"
   report.lines()[1].trim_prefix("+  0  ").trim_suffix("  missing: every legal answer has it")
 }
@@ -80,7 +80,7 @@ fn on_screen(text: Str) -> Text {
 
 test "text with only ASCII's blanks prints as it does inside a list" (text: Text) {
   row = text.char_list().filter(c => Int(c) < 128 or not c.is_space()).map(c => "{c}").join("")
-  expect "[{printed(row)}]" == printf.replace_control_chars("{[row]}")
+  expect printed(row) == shortened_text(row)
 }
 
 data Pair { name: Text, score: Int? }
@@ -94,6 +94,6 @@ test "numbers, records and types that choose their text print as that text" (tex
   name = "{text}{each("", "\t", "\u{a0}", "\u{2028}")}"
   expect printed(n) == "{n}"
   pair = Pair { name, score: n }
-  expect printed(pair) == printf.replace_control_chars("{pair}")
-  expect printed(Nickname { name }) == printf.replace_control_chars("\"{name}\"")
+  expect printed(pair) == shortened("{pair}")
+  expect printed(Nickname { name }) == shortened("\"{name}\"")
 }

@@ -170,21 +170,27 @@ test "the notes line up on screen, except after a row of more than 120 columns" 
 test "a row's quotes and escapes count toward its 120 columns" {
   size = each(120, 121)
   long = "x".repeat(size - 6)
-  lines =
-    "{Query<Text>.of(["漢", "a\u{202e}b", "{long}\t"]).check([])}".lines().map(line => copy line)
+
+  // The long rows are printed whole, since only the whitespace at their ends tells them apart.
+  report = Query<Text>.of(["漢", "a\u{202e}b", "{long}\t", "{long}\r"]).check([])
+  lines = "{report}".lines().map(line => copy line)
   padded = if size == 120 { 120 } else { 5 }
   note = "missing: every legal answer has it"
   expect lines[1..] == [
     "+  0  \"漢\"{" ".repeat(padded - 4)}  {note}",
     "+  1  \"a\u{fffd}b\"{" ".repeat(padded - 5)}  {note}",
     "+  2  \"{long}\\x09\"  {note}",
+    "+  3  \"{long}\\x0d\"  {note}",
   ]
 }
 
 test "one long row doesn't lengthen the other lines" {
   rows = List.filled_by(1000, n => "row {n}")
   report = Query.of(rows).check(["x".repeat(10_000)])
-  expect "{report}".size < 100_000
+  expect report.describe(row => row).size < 100_000
+
+  // Once it's shortened, it counts as any row of 60 columns does.
+  expect "{report}".size == "{Query.of(rows).check(["x".repeat(58)])}".size
 }
 
 test "a report's size is in proportion to its rows, however they differ in length" (seed: u32) {
