@@ -1,6 +1,8 @@
 // How a report that's printed by itself shortens its long rows.
+import random
 import ties { Projection, Query }
-import ./quoting { printed }
+import ./quoting { on_screen, printed }
+import ./shortening_model { shortened, shortened_text }
 
 const required = "missing: every legal answer has it"
 
@@ -101,4 +103,70 @@ test "a row that isn't listed doesn't keep another one whole" {
   query = Query.of(rows).order_by(row => rows.find(row) else panic("it's one of the rows"))
   expect listed("{query.check(rows[1..])}")
     == ["+  0  \"{"a".repeat(56)}...  {required}", "   1  \"b\"", "   2  \"c\"", "      ..."]
+}
+
+test "long text rows that differ in their spaces, tabs or line breaks never look alike" {
+  blanks: List<Text> = ["", " ", "  ", "\t", "\n", "\r\n", "\u{85}", "\u{a0}", "\u{2028}"]
+
+  // They differ before the cut, at it, after it or at the very end.
+  at = each(0, 48, 49, 50, 51, 52, 53, 54, 55, 56, 57, 58, 69, 70)
+  rows = blanks.map(blank => "{"a".repeat(at)}{blank}{"a".repeat(70 - at)}")
+  lines = listed("{Query.of(rows).check([])}")
+  seen = Set.of(lines.map(line => on_screen(line.trim_suffix(required)[6..])))
+  expect seen.size == rows.size
+}
+
+test "an invisible character before the cut doesn't tell two rows apart" {
+  start = "a".repeat(56)
+  lines = listed("{Query.of(["{start}\u{200b}\tbcde", "{start} \u{200b}bcde"]).check([])}")
+  expect lines.size == 2 and lines.all(line => line.contains("bcde\""))
+}
+
+// These have to be escaped or replaced, join their neighbors, or look like part of an escape.
+const pieces: List<Text> = [
+  "a",
+  "x",
+  "u",
+  " ",
+  "...",
+  "漢",
+  "\n",
+  "\t",
+  "\"",
+  "\\",
+  "\u{202e}",
+  "\u{200b}",
+  "\u{301}",
+  "\u{93f}",
+  "\u{600}",
+  "\u{200d}",
+  "\u{fe0f}",
+  "\u{2764}",
+  "\u{1f468}",
+  "\u{1f1f3}",
+]
+
+fn any_text(edit rng: random.Rng) -> Text {
+  List.filled_by(rng.below(80), _ => pieces[rng.below(pieces.size)]).join("")
+}
+
+test "any text or record prints as the model does" (seed: u32) {
+  var rng = random.new(seed)
+  text = any_text(edit rng)
+  expect printed(text) == shortened_text(text)
+  doc = Doc { id: 7, title: "", body: text }
+  expect printed(doc) == shortened("{doc}")
+}
+
+test "shortening changes nothing but the rows, and the notes line up after them" (seed: u32) {
+  var rng = random.new(seed)
+
+  // The numbers keep any two from differing only in whitespace.
+  rows = List.filled_by(2 + rng.below(15), n => "{any_text(edit rng)}{n}")
+  var returned = rows.filter(_ => rng.below(8) > 0)
+  if rng.below(2) == 0 { returned.insert(rng.below(returned.size + 1), rows[0]) }
+  if rng.below(4) == 0 { rng.shuffle(edit returned) }
+
+  report = Query.of(rows[rng.below(2)..]).order_by(row => row.size / 40).check(returned)
+  expect "{report}" == report.describe(row => shortened_text(row))
 }

@@ -70,7 +70,7 @@ test "text rows that differ in their spaces, tabs or line breaks never look alik
 }
 
 // A reader can't tell one kind of blank from another, or see any at the end of a row.
-fn on_screen(text: Str) -> Text {
+pub fn on_screen(text: Str) -> Text {
   cells = text.char_list().map(c => {
     if c.is_space() { " ".repeat(unicode.char_width(c)) } else { "{c}" }
   })
