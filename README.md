@@ -125,6 +125,13 @@ A report prints as "legal", or as the counts, the nearest answer and then the su
 
 `"{report}"` prints each row as it would inside a list. So text is quoted and escaped, as in `"a "` and `"a\nb"`, and numbers, records and types with their own text print as usual. In a text row, a no-break space and Unicode's other spaces are escaped too, as in `"a\u{a0}b"`. `report.describe(show)` prints what your function gives for each row, with no quotes.
 
+### Long rows
+`"{report}"` shortens any row that's more than 60 columns wide, counting its quotes and escapes. It prints as much of the start as fits in 57 columns, and then "...". It doesn't cut through a character, or through an escape in a text row.
+
+To see the rows whole, use `describe`, which never shortens them. `report.describe(row => "{row}")` prints each row's own text, and `report.describe(row => "{[row]}")` prints it as a list of one, so that text is quoted. The report's fields hold whole rows too.
+
+Long rows that start the same way may look alike once they're shortened. If they're text rows that differ only in their spaces, tabs or line breaks, they're printed whole instead.
+
 ### In a failed test
 A test that fails by `verify` prints the report's raw fields, cut short, so it may show a few missing rows and no sign of the surplus ones. To get the listing, write the test this way:
 
@@ -132,7 +139,7 @@ A test that fails by `verify` prints the report's raw fields, cut short, so it m
 expect "{query.check(returned)}" == "legal"
 ```
 
-That failure starts with the counts, as in `illegal: 5 missing, 5 surplus, 0 misplaced`. `stet test` cuts a long listing short on the screen, but all of it is in the file that it names after `whole values:`. It doesn't name one if you pass `-v`.
+That failure starts with the counts, as in `illegal: 5 missing, 5 surplus, 0 misplaced`. `stet test` cuts a long listing short on the screen, but all of its lines are in the file that it names after `whole values:`. It doesn't name one if you pass `-v`. Long rows are shortened there too, so to get them whole, compare what `describe` gives with "legal".
 
 ## What's proved
 These hold for any number of rows. The claims are in ties.stet and proved.stet, and are in terms of the caller's rows, keys and groups. They're about a `Query`, and the next section is about a `Projection`.
@@ -160,6 +167,9 @@ These hold for any number of rows. The claims are in ties.stet and proved.stet, 
 - If a row is returned, so is every copy of a strictly better one, unless its group has more rows that are at least as good than the cap allows. With an offset, this is only claimed of rows that are worse than the answer's first.
 - An accepted answer is sorted, and is within the limit and each group's cap.
 
+**Shortening** (core/shortening.stet)
+- The function that shortens a row leaves one of 60 columns or fewer as it is, and ends any other in "...". Where it cuts, and how a report uses it, are only tested.
+
 ### Where the proofs stop
 - The code is generic, and Stet proves it for the types and functions that this project gives it. The rows there are numbers and records, and the keys are numbers, floats, text and optional numbers. Your own types run the same code, but aren't proved again.
 - The proofs are about calls that return. That calls other than `accepts` don't panic, and that any call ends, is only tested, on up to a million rows (test/large.stet). Time and memory are measured by hand.
@@ -170,7 +180,8 @@ These hold for any number of rows. The claims are in ties.stet and proved.stet, 
 ### Only tested
 - The reason for each surplus row, how many of a row's missing copies are called required, and that a tied row could take the place of one that isn't.
 - Which of several equally near answers is given, and the order of tied rows in the standings.
-- All printed text, that text rows with different spaces, tabs or line breaks look different, that every mark is shown with the rows around it, and that a printed report's size is in proportion to its rows.
+- All printed text, that a report's text rows look different if they differ only in their spaces, tabs or line breaks, that every mark is shown with the rows around it, that shortening rows changes nothing else, and that a printed report's size is in proportion to its rows.
+- Printing 100,000 long rows (test/large_rows.stet), which takes about half a second.
 - What a failed test prints (test/failure_text.sh).
 - That a key, a group or a `show` that isn't pure is refused (test/impure_keys.sh).
 

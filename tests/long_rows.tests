@@ -36,6 +36,13 @@ test "long rows are shortened in print, but not in the fields or by describe" {
   ]
 }
 
+test "describe can show a long row whole, with or without its quotes" {
+  long = "a".repeat(200)
+  report = sorted(["{long}\n"]).check([])
+  expect listed(report.describe(row => "{row}")) == ["+  0  {long}\u{fffd}  {required}"]
+  expect listed(report.describe(row => "{[row]}")) == ["+  0  [\"{long}\\n\"]  {required}"]
+}
+
 test "a wide character takes two columns, and the notes line up after the shortened rows" {
   expect listed("{Query.of(["漢".repeat(40), "x{"漢".repeat(40)}"]).check([])}")
     == ["+  0  \"{"漢".repeat(28)}...  {required}", "+  1  \"x{"漢".repeat(27)}...   {required}"]
