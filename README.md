@@ -142,7 +142,7 @@ expect "{query.check(returned)}" == "legal"
 That failure starts with the counts, as in `illegal: 5 missing, 5 surplus, 0 misplaced`. `stet test` cuts a long listing short on the screen, but all of its lines are in the file that it names after `whole values:`. It doesn't name one if you pass `-v`. Long rows are shortened there too, so to get them whole, compare what `describe` gives with "legal".
 
 ## What's proved
-These hold for any number of rows. The claims are in ties.stet and proved.stet, and are in terms of the caller's rows, keys and groups. They're about a `Query`, and the next section is about a `Projection`.
+These hold for a `Query` with any number of rows. The claims are in ties.stet and proved.stet. Less is proved of a `Projection`, as the next section says.
 
 **The verdict**
 - `accepts`, `verify` and `is_legal` accept every answer that some ordering of the ties gives, and no other. Duplicates count as many times as they appear. `accepts` never panics.
@@ -159,28 +159,31 @@ These hold for any number of rows. The claims are in ties.stet and proved.stet, 
 - The nearest answer is legal. No legal answer has fewer missing or surplus rows, and none with as few has fewer misplaced ones.
 - The marks are the whole difference: each is on the row that it names, no row has two, and the unmarked rows are the same on both sides. A legal answer gets no marks, and an illegal one gets some.
 - A misplaced row's `places` are just those where it can stand.
-- If a missing row is called required, every legal answer has more copies of it than were returned. If it isn't, some legal answer has fewer copies than the nearest one.
+- If a missing row is called required, every legal answer has more copies of it than were returned. Otherwise, some legal answer has fewer copies of it than the nearest answer does.
 
-**The harms,** which would catch a mistake in the meaning of "legal". The first is about the caller's rows. The others are about rows that have been numbered by identity, rank and group (core/proofs/harms.stet).
-- An accepted page of top scores is as long as it should be, has no row too often, and has every copy of each row that's better than one of its own.
-- No row is accepted more times than it qualifies, and a query that cuts nothing has to return every copy.
-- If a row is returned, so is every copy of a strictly better one, unless its group has more rows that are at least as good than the cap allows. With an offset, this is only claimed of rows that are worse than the answer's first.
-- An accepted answer is sorted, and is within the limit and each group's cap.
+**What's never accepted** (proved.stet and core/proofs/harms.stet). These are proved separately, to catch a mistake in the meaning of "legal".
+- An answer that's out of order, over the limit or over a group's cap.
+- An answer that has a row more times than it qualifies.
+- An answer that lacks a copy of any row, when there's no cap, offset or limit.
+- A page of top scores that's too short, when there's no cap or offset.
+- An answer that has a row but lacks a copy of a strictly better one, unless the cap could have removed that copy. With an offset, this only covers left-out rows that are worse than the answer's first.
 
 **Shortening** (core/shortening.stet)
-- The function that shortens a row leaves one of 60 columns or fewer as it is, and ends any other in "...". Where it cuts, and how a report uses it, are only tested.
+- Shortening leaves a row of 60 columns or fewer as it is, and ends any other in "...". That the result fits in 60 columns, where it's cut, and which rows a report shortens are only tested.
 
 ### Where the proofs stop
 - The code is generic, and Stet proves it for the types and functions that this project gives it. The rows there are numbers and records, and the keys are numbers, floats, text and optional numbers. Your own types run the same code, but aren't proved again.
-- The proofs are about calls that return. That calls other than `accepts` don't panic, and that any call ends, is only tested, on up to a million rows (test/large.stet). Time and memory are measured by hand.
+- The proofs are about calls that return. Only a `Query`'s `accepts` is proved never to panic. That the other calls don't, and that every call ends, is tested on up to a million rows (test/large.stet). Time and memory are measured by hand.
 
 ### Checked on every call
 `check` also passes its nearest answer to the verdict, and panics if that rejects it. A negative cap, offset or limit panics, and so does a second cap.
 
 ### Only tested
-- The reason for each surplus row, how many of a row's missing copies are called required, and that a tied row could take the place of one that isn't.
+- The reason for each surplus row.
+- How many of a row's missing copies are called required, and that a tied row could take the place of each of the others.
 - Which of several equally near answers is given, and the order of tied rows in the standings.
-- All printed text, that a report's text rows look different if they differ only in their spaces, tabs or line breaks, that every mark is shown with the rows around it, that shortening rows changes nothing else, and that a printed report's size is in proportion to its rows.
+- Everything about a printed report, including that it says "legal" just if `is_legal` is true. The proofs are about the report's fields.
+- That the listing shows every mark with the rows around it, tells apart text rows that differ only in whitespace, and stays in proportion to its rows, and that shortening changes nothing else in it.
 - Printing 100,000 long rows (test/large_rows.stet), which takes about half a second.
 - What a failed test prints (test/failure_text.sh).
 - That a key, a group or a `show` that isn't pure is refused (test/impure_keys.sh).
@@ -188,12 +191,12 @@ These hold for any number of rows. The claims are in ties.stet and proved.stet, 
 The verdict, the standings and the marks are also compared with a model that tries every ordering of the ties. It runs on thousands of small queries, on random ones of up to nine rows, and on ones of up to six rows with any keys and groups. The random ones are built by calls in a shuffled order. A second model, which counts, checks the reports on up to 300 rows.
 
 ## What's proved of shown values
-The claims are in projection.stet and proved_shown.stet. They hold for any number of rows, and stop where those above do. The values there are numbers and text.
+The claims are in projection.stet and proved_shown.stet. They hold for any number of rows, and are proved for shown values that are numbers or text. "Where the proofs stop", above, applies here too.
 
-**Checked on every call.** The search for which look-alike accounts for each value isn't proved. Each call checks what it found, and panics if that's wrong: it passes accepted rows to the verdict on whole rows, and compares their number with a limit that no answer can beat. It's proved that those checks are enough, so whenever a call returns:
+**Checked on every call.** The search for the row behind each returned value isn't proved. Each call checks what the search found, and panics if it's wrong, so a bug there could cause a panic but not a wrong verdict. It's proved that whenever a call returns:
 - `accepts`, `verify` and `is_legal` accept the values just if some ordering of the ties shows them, whatever order the calls come in.
 - Hiding columns doesn't make a legal answer illegal.
-- Accepted names of top scorers are those of a page that has every copy of each row that's better than one of its own. Under a cap, each name can be given a row of its own, with no group over the cap.
+- Hiding columns doesn't excuse leaving out a strictly better row, or passing a group's cap. These are proved separately for the names of top scorers, the first with just a limit and the second with just a cap.
 - No legal answer has fewer missing or surplus values than the nearest one.
 - A legal answer gets no marks, and an illegal one gets some.
 
@@ -203,7 +206,8 @@ The claims are in projection.stet and proved_shown.stet. They hold for any numbe
 
 **Only tested**
 - That those checks never panic, on up to 100,000 rows (test/large_shown.stet).
+- That `verify` fails with the same report that `check` gives, and how that report prints.
 - The standings, and every note: which missing values are required, each surplus value's reason, and a misplaced value's places.
 - The number of misplaced values: that it's the fewest if look-alikes share their rank and group, and the marks for a dropped value, an added one and an offset that's out by one.
 
-The verdict, the standings and the reports are compared with what the first model's answers show, on the same small queries and on random ones of up to nine rows.
+The verdict, the standings and the reports are also compared with the model that tries every ordering, on the same small queries and on random ones of up to nine rows.
