@@ -93,6 +93,12 @@ fn check_reports(scene: Scene, candidates: [List<Int>]) {
     least = legal.map(answer => distance(returned, answer)).min() else panic("some answer is legal")
     expect count_marks(report).0 == least.0
     expect count_marks(report) == least or look_alikes_differ(scene)
+
+    // If only dropping values, or only adding them, gives a legal answer, none is misplaced.
+    if least == ((returned.size - report.nearest.size).abs(), 0) {
+      expect report.misplaced.is_empty()
+    }
+
     check_marks(returned, report)
     check_notes(scene, legal, report)
   }

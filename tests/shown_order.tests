@@ -1,5 +1,8 @@
 // Shown values that came back in order, but far from their places.
+import random
 import ties { PlaceSet, Projection, Report }
+import ./model { Row, World }
+import ./shown_model { Scene }
 
 fn up_to(size: Size) -> List<Int> { List.filled_by(size, n => n) }
 
@@ -32,4 +35,62 @@ test "an ignored cap only gives surplus values" {
   rows = up_to(10_000)
   query = Projection.of(rows, n => n / 1000).order_by(n => n / 2).cap_per_group(1, n => n / 2)
   expect marks(query.check(rows.map(n => n / 1000))) == (0, 5000, 0)
+}
+
+test "whatever values are dropped from a legal answer, they're only missing" (seed: u32) {
+  set_time_limit(120s)
+  var rng = random.new(seed)
+  for scene in scenes(edit rng) {
+    legal = scene.shown(scene.some_rows(edit rng))
+    slips = slips_in(legal.size, edit rng)
+    returned = up_to(legal.size).filter(at => not slips.has(at)).map(at => legal[at])
+    expect marks(scene.query().check(returned)) == (slips.size, 0, 0)
+  }
+}
+
+test "whatever values are added to a legal answer, they're only surplus" (seed: u32) {
+  set_time_limit(120s)
+  var rng = random.new(seed)
+  for scene in scenes(edit rng) {
+    (values, legal) = (scene.values(), scene.shown(scene.some_rows(edit rng)))
+    slips = slips_in(legal.size + 1, edit rng)
+    var returned = copy legal
+    for at in slips { returned.insert(at, values[rng.below(values.size)]) }
+    expect marks(scene.query().check(returned)) == (0, slips.size, 0)
+  }
+}
+
+// Some positions below `size`, in order. They're a stretch, or are scattered through one.
+fn slips_in(size: Size, edit rng: random.Rng) -> Set<Int> {
+  (a, b, gap) = (rng.below(size + 1), rng.below(size + 1), 1 + rng.below(3))
+  Set.of(up_to(size)[min(a, b)..max(a, b)].filter(_ => rng.below(gap) == 0))
+}
+
+// A long scene, and short ones in which a value often has to give up its row for another.
+fn scenes(edit rng: random.Rng) -> List<Scene> {
+  var all = [long_scene([1, 2, 3, 10, 500][rng.below(5)], edit rng)].list()
+  for _ in 0..10 {
+    all.push(shown_model.crowded_scene(4 + rng.below(60), 1 + rng.below(6), edit rng))
+  }
+
+  all
+}
+
+// Up to 2,000 rows in ties of this size, whose values are in runs, or repeat, or are random.
+fn long_scene(tie: Size, edit rng: random.Rng) -> Scene {
+  size = 1000 + rng.below(1000)
+  (run, labels, noise) = (1 << rng.below(10), 2 + rng.below(4), 1 + rng.below(3))
+  team_size = 1 + rng.below(4)
+  rows = List.filled_by(size, n => Row {
+    score: -(n / tie),
+    team: n / team_size + rng.below(2),
+    label: (n / run + rng.below(noise)) % labels,
+  })
+
+  cap = if rng.below(2) == 0 { none } else { some(Size(1 + rng.below(2))) }
+  limit = if rng.below(2) == 0 { none } else { some(Size(size / 2 + rng.below(size / 2))) }
+  Scene {
+    world: World { rows, cap, offset: rng.below(2) * rng.below(size / 4), limit },
+    view: :label,
+  }
 }
