@@ -94,7 +94,7 @@ Rows that show the same value are *look-alikes*. They're never merged, and each 
 - **A missing value** says that a tied row would also do only if one that shows something else could take its place.
 - **A surplus value** doesn't qualify if no row shows it, and was returned too often if the nearest answer has all its copies. Otherwise its reason is that of a look-alike that the nearest answer leaves out.
 
-With 100,000 rows, a call usually takes under half a second. The slowest that we've found, where look-alikes link 50,000 capped groups in one tie, takes about a second and a half.
+With 100,000 rows, a call usually takes under half a second. The slowest that we've found, where look-alikes link some 50,000 capped groups in one tie and hundreds of values are surplus after it, takes about three seconds. Long values take longer.
 
 ### Scores and other floats
 A `Projection`'s rows may hold floats, and a NaN fails only in a sort key. A shown value can't hold one, since it has to be a Map's key. So to check returned scores, round them on both sides with the same function:
@@ -117,7 +117,7 @@ test "the two best hits, with their scores" {
 The rows are still sorted by their exact scores. Two scores that are close can round differently if they're on either side of a half, such as 0.125.
 
 ### Limits
-- **A report may have more misplaced values than the fewest,** if some look-alikes differ in rank or group. That's likeliest when values came back far from their places. It always has the fewest missing and surplus ones. A legal answer with one value dropped or added gets one mark, and where nothing ties, an offset that's out by one gets two at most.
+- **A report may have more misplaced values than the fewest,** if some look-alikes differ in rank or group. That's likeliest when values came back far from their places. It always has the fewest missing and surplus ones. If just taking values out of what was returned gives a legal answer, it marks only surplus values, and if just putting values in does, it marks only missing ones. Where nothing ties, an offset that's out by one gets two at most.
 - **A misplaced value's note names ten runs of places at most,** and then says "and others up to" the last. Its `places` has them all. So a test that fails by `verify` may have too many raw fields to print, while the listing below stays in proportion to the rows.
 
 ## Reading a report
@@ -208,6 +208,6 @@ The claims are in projection.stet and proved_shown.stet. They hold for any numbe
 - That those checks never panic, on up to 100,000 rows (test/large_shown.stet).
 - That `verify` fails with the same report that `check` gives, and how that report prints.
 - The standings, and every note: which missing values are required, each surplus value's reason, and a misplaced value's places.
-- The number of misplaced values: that it's the fewest if look-alikes share their rank and group, and the marks for a dropped value, an added one and an offset that's out by one.
+- The number of misplaced values: that it's the fewest if look-alikes share their rank and group, that there are none if values were only dropped or only added, and the marks for an offset that's out by one.
 
 The verdict, the standings and the reports are also compared with the model that tries every ordering, on the same small queries and on random ones of up to nine rows.

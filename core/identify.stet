@@ -3,6 +3,8 @@
 // It first chooses rows that account for the most values, and then gives them out so that many stay
 // in order. Where look-alikes differ in rank, keeping the very most in order is as hard as a
 // longest common subsequence, so both steps expect a value to belong near where it was returned.
+// If that leaves some out of order, it also tries an exact search for values that were only dropped
+// or only added.
 
 import ./in_order { Returned }
 import ./layout { Layout }
@@ -56,13 +58,73 @@ pub fn rows<Value: Key + Copy + Owned>(
 
   // If it can't matter which look-alike is used, the order is free to decide among all the rows.
   // That gives the fewest misplaced values.
-  usable = if are_interchangeable(layout, values) {
-    layout.ids_in_order()
-  } else {
-    nearest.find(layout, chosen.map(id => some(id))).answer.map(pick => pick.id)
+  if are_interchangeable(layout, values) {
+    all = layout.ids_in_order()
+    return with_the_rest(keep_in_order(layout, values, returned, all), values, returned, all)
   }
 
-  var ids = keep_in_order(layout, values, returned, usable)
+  answer = nearest.find(layout, chosen.map(id => some(id))).answer.map(pick => pick.id)
+  nearby = with_the_rest(keep_in_order(layout, values, returned, answer), values, returned, answer)
+  if count_in_order(layout, nearby) == chosen.size { return nearby }
+
+  // Values can only have been dropped, or only added, if the shorter side is all accounted for.
+  if returned.size != answer.size and chosen.size == min(returned.size, answer.size) {
+    ranks = ranks_in_turn(layout, values, returned, has_surplus: returned.size > answer.size)
+    in_turn = matching.by_tie(layout, values, returned, ranks)
+    if in_turn.count(id => id is not none) == chosen.size { return in_turn }
+  }
+
+  nearby
+}
+
+fn count_in_order(layout: Layout, ids: [Size?]) -> Size {
+  nearest.find(layout, ids).answer.count(pick => pick.origin is :kept(_))
+}
+
+// The rank for each returned value, if each tie in turn takes a stretch of them. With surplus
+// values, it takes the shortest that fills its places, and otherwise the longest that fits in them.
+// Either way, no other stretch would serve the later ties better. So if only dropping values, or
+// only adding them, gives a legal answer, these ranks lead to one.
+fn ranks_in_turn<Value: Key + Copy + Owned>(
+  layout: Layout,
+  values: [Value],
+  returned: [Value],
+  has_surplus: Bool,
+) -> List<Size> {
+  var ranks = List<Size>()
+  for tied in layout.ids_in_order().chunks_by(id => layout.kinds[id].rank) {
+    (places, rest) = (layout.tie_of(tied[0]).places.size(), returned[ranks.size..])
+    if places == 0 or rest.is_empty() { continue }
+
+    size = if has_surplus {
+      // It ends with the value that fills the last place, or else takes all that's left.
+      front = rest[..rest.size - 1]
+      matching.longest_start(layout, tied, values, front, (_, matched) => matched < places) + 1
+    } else {
+      front = rest.first_items(places)
+      matching.longest_start(layout, tied, values, front, (size, matched) => matched == size)
+    }
+
+    ranks.grow_by(size, layout.kinds[tied[0]].rank)
+  }
+
+  // No tie has this rank, so the values that are left over get no row.
+  ranks.grow_to(returned.size, layout.ties.size)
+  ranks
+}
+
+// Gives the usable rows that haven't been kept to the values that have none.
+fn with_the_rest<Value: Key + Copy + Owned>(
+  kept: [Size?],
+  values: [Value],
+  returned: [Value],
+  usable: [Size],
+) -> List<Size?> {
+  claim if matching.are_rows_for(kept, values, returned) {
+    matching.are_rows_for(result, values, returned)
+  }
+
+  var ids = copy kept
   taken = Set.of(ids.filter_map(id => id))
   others = List.filled_by(ids.size, at => at).filter(at => ids[at] is none)
   spare = usable.filter(id => not taken.has(id))

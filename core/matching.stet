@@ -20,7 +20,7 @@ pub fn largest<Label: Key + Copy + Owned>(
   wanted: [Label],
   start: [Size] = [],
 ) -> List<Size?> {
-  claim result.size == wanted.size
+  claim are_rows_for(result, labels, wanted)
   claim is_unbeaten(layout, labels, wanted, result.count(id => id is not none))
 
   // The search isn't proved, but its cut shows that no choice is larger.
@@ -41,6 +41,8 @@ pub fn by_tie<Value: Key + Copy + Owned>(
   wanted: [Value],
   ranks: [Size],
 ) -> List<Size?> {
+  claim are_rows_for(result, values, wanted)
+
   // If some rows would do for all of them, none goes without.
   claim every rows: List<Entry> {
     if layout.shape.fits(rows)
@@ -177,6 +179,60 @@ fn search<Label: Key + Copy + Owned>(
   }
 
   (chosen, Set.of(wanted.filter(label => is_source_side[nodes[label]])))
+}
+
+// The size of the longest start of `wanted` that `is_allowed`, given its size and how many of its
+// labels these rows of one tie can account for within their cells' quotas. Whatever is shorter than
+// an allowed start has to be allowed too.
+pub fn longest_start<Label: Key + Copy + Owned>(
+  layout: Layout,
+  tied: [Size],
+  labels: [Label],
+  wanted: [Label],
+  is_allowed: fn(size: Int, matched: Int) -> Bool,
+) -> Size {
+  claim result <= wanted.size
+
+  // As in `search`, a cell's or a label's own pipe is at its node, and the rows' pipes come last.
+  var pipes = List.filled(sink + 1, Pipe { from: sink, to: sink, capacity: 0 })
+  var cells = Map<Size, Size>(), nodes = Map<Label, Size>(), row_pipes = List<Pipe>()
+  for id in tied {
+    number = layout.kinds[id].cell
+    cell = copy cells.get_or_insert(number, pipes.size)
+    if cell == pipes.size {
+      pipes.push(Pipe { from: cell, to: sink, capacity: layout.cells[number].quota })
+    }
+
+    label = copy nodes.get_or_insert(labels[id], pipes.size)
+    if label == pipes.size { pipes.push(Pipe { from: source, to: label, capacity: 0 }) }
+    row_pipes.push(Pipe { from: label, to: cell, capacity: 1 })
+  }
+
+  node_count = pipes.size
+  pipes.append(row_pipes)
+
+  // The size doubles until it's too large, so that a short start costs little however much is
+  // wanted, and then the gap is halved. Each trial goes on from the flow of the last allowed one.
+  var allowed: Size = 0, refused = wanted.size + 1
+  while refused - allowed > 1 {
+    invariant allowed < refused <= wanted.size + 1
+
+    size = min(2 * allowed + 1, (allowed + refused) / 2)
+    var trial = copy pipes
+    for label in wanted[allowed..size] {
+      if nodes.get(label) is some(node) { trial[node].capacity += 1 }
+    }
+
+    _ = fill(edit trial, node_count)
+    if is_allowed(size, trial[node_count..].sum(pipe => pipe.flow)) {
+      pipes = trial
+      allowed = size
+    } else {
+      refused = size
+    }
+  }
+
+  allowed
 }
 
 data Pipe { from: Size, to: Size, capacity: Size, flow: Size = 0 }

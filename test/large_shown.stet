@@ -9,6 +9,7 @@ fn main() {
   check_few_values(edit rng)
   check_linked_groups(edit rng)
   for ties in [1, 10, 5000] { check_spread_values(ties, edit rng) }
+  check_linked_tie_and_runs(edit rng)
 }
 
 fn check_few_values(edit rng: random.Rng) {
@@ -51,6 +52,24 @@ fn check_linked_groups(edit rng: random.Rng) {
   }
 }
 
+// One tie of linked groups, and then runs of look-alikes that don't tie. A slip in those takes them
+// far from their places, so the end of the first tie has to be searched for.
+fn check_linked_tie_and_runs(edit rng: random.Rng) {
+  tied = size - 4000
+  values = List.filled_by(size, n => if n < tied { n / 2 + n % 2 } else { (n - tied) / 1000 })
+  var rows = List.filled_by(size, n => n), first = List.filled_by(tied / 2, n => n)
+  rng.shuffle(edit rows)
+  rng.shuffle(edit first)
+  query = Projection
+    .of(rows, n => values[n])
+    .order_by(n => max(n, tied - 1))
+    .cap_per_group(1, n => if n < tied { n / 2 } else { n })
+
+  runs = values[tied..]
+  check("a linked tie and runs, 500 dropped", query, first + runs[500..], (500, 0), 0)
+  check("a linked tie and runs, 500 added", query, first + runs[..500] + runs, (0, 500), 0)
+}
+
 // Thousands of values, in thousands of capped groups.
 fn check_spread_values(ties: Size, edit rng: random.Rng) {
   var rows = List.filled_by(size, n => n)
@@ -73,6 +92,8 @@ fn check_slips(name: Str, query: Projection<Int, Int>, legal: [Int]) {
   at = legal.size / 3
   check("{name}, one dropped", query, legal[..at] + legal[at + 1..], (1, 0), 0)
   check("{name}, one added", query, legal[..at] + legal[..1] + legal[at..], (0, 1), 0)
+  check("{name}, a third dropped", query, legal[at..], (at, 0), 0)
+  check("{name}, a third added", query, legal.last_items(at) + legal, (0, at), 0)
   check("{name}, reversed", query, legal.reversed(), (0, 0), none)
 
   start = Clock.monotonic()
