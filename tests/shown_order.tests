@@ -94,3 +94,16 @@ fn long_scene(tie: Size, edit rng: random.Rng) -> Scene {
     view: :label,
   }
 }
+
+fn is_odd_square(n: Int) -> Bool { n * n % 1009 % 2 == 1 }
+
+test "a long page with the wrong offset gets few marks" {
+  set_time_limit(120s)
+  (offset, limit, returned_from, most) = each((0, 50_000, 10, 20), (100, 5000, 0, 200))
+  rows = up_to(100_000)
+  query = Projection.of(rows, is_odd_square).order_by(n => n).offset(offset).limit(limit)
+  returned = rows[returned_from..returned_from + limit].map(is_odd_square)
+  (missing, surplus, misplaced) = marks(query.check(returned))
+  expect (missing, surplus) == (2, 2)
+  expect missing + surplus + misplaced <= most
+}
