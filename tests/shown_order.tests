@@ -107,3 +107,30 @@ test "a long page with the wrong offset gets few marks" {
   expect (missing, surplus) == (2, 2)
   expect missing + surplus + misplaced <= most
 }
+
+test "where nothing ties, an offset that's out by n gets 2n marks at most" (seed: u32) {
+  set_time_limit(120s)
+  var rng = random.new(seed)
+  for size in [10 + rng.below(50), 4000 + rng.below(2000)] {
+    (run, labels) = (1 + rng.below(3), 2 + rng.below(3))
+    shown = List.filled_by(size, _ => rng.below(labels))
+    rows =
+      List.filled_by(size, n => Row { score: -n, team: rng.below(size), label: shown[n / run] })
+
+    // The first two rows of each team, in order.
+    var seen = Map<Int, Int>(), capped = List<Int>()
+    for row in rows {
+      seen.increment(row.team)
+      if seen[row.team] <= 2 { capped.push(row.label) }
+    }
+
+    (first, slip) = (rng.below(size / 4), 1 + rng.below(min(size, 4 << rng.below(10))))
+    limit = size / 3 + rng.below(size / 2)
+    for (offset, used) in [(first, first + slip), (first + slip, first)] {
+      query = Scene { world: World { rows, cap: 2, offset, limit }, view: :label }.query()
+      returned = capped[min(used, capped.size)..].first_items(limit)
+      (missing, surplus, misplaced) = marks(query.check(returned))
+      expect missing + surplus + misplaced <= 2 * slip
+    }
+  }
+}
