@@ -15,7 +15,7 @@
 9. A printed report shows every mark with the rows around it, and its size stays in proportion to its rows, however many are surplus.
 10. Returned values are accepted just if some ordering of the ties shows them, whichever look-alikes they came from. Look-alikes are rows that show the same value, and each accounts for one returned value at most.
 11. Hiding a column never makes a legal answer illegal, and never excuses leaving out a strictly better row or passing a group's cap.
-12. If only dropping values, or only adding them, makes the answer legal, none is called misplaced, whatever the ties, cap, offset and limit. Where nothing ties, an offset that's out by one gets two at most.
+12. If only dropping values, or only adding them, makes the answer legal, none is called misplaced, whatever the ties, cap, offset and limit. Where nothing ties, an offset that's out by any number, in either direction, gets at most twice that many marks.
 13. Every note in a report is true.
 14. A row of 60 columns or fewer is never shortened, and whatever is shortened ends in "...".
 15. Shortening changes nothing else: not the verdict, the counts, the marks, the notes or which rows are listed.

@@ -117,7 +117,11 @@ test "the two best hits, with their scores" {
 The rows are still sorted by their exact scores. Two scores that are close can round differently if they're on either side of a half, such as 0.125.
 
 ### Limits
-- **A report may have more misplaced values than the fewest,** if some look-alikes differ in rank or group. That's likeliest when values came back far from their places. It always has the fewest missing and surplus ones. If just taking values out of what was returned gives a legal answer, it marks only surplus values, and if just putting values in does, it marks only missing ones. Where nothing ties, an offset that's out by one gets two at most.
+- **A report may have more misplaced values than the fewest,** if some look-alikes differ in rank or group. It always has the fewest missing and surplus ones, and two common faults get few marks:
+  - If just taking values out of what was returned gives a legal answer, only surplus values are marked. If just putting values in does, only missing ones are.
+  - Where nothing ties, an offset that's out by n, in either direction, gets 2n marks at most.
+
+  Any other answer whose values came back far from their places may get thousands of misplaced ones that it could do without. That includes a wrong offset among ties, or along with another fault, and a long stretch of dropped values along with an added one. Those marks still turn what was returned into the nearest answer, but needn't mean that the sort is at fault.
 - **A misplaced value's note names ten runs of places at most,** and then says "and others up to" the last. Its `places` has them all. So a test that fails by `verify` may have too many raw fields to print, while the listing below stays in proportion to the rows.
 
 ## Reading a report
@@ -208,6 +212,6 @@ The claims are in projection.stet and proved_shown.stet. They hold for any numbe
 - That those checks never panic, on up to 100,000 rows (test/large_shown.stet).
 - That `verify` fails with the same report that `check` gives, and how that report prints.
 - The standings, and every note: which missing values are required, each surplus value's reason, and a misplaced value's places.
-- The number of misplaced values: that it's the fewest if look-alikes share their rank and group, that there are none if values were only dropped or only added, and the marks for an offset that's out by one.
+- The number of misplaced values: that it's the fewest if look-alikes share their rank and group, that there are none if values were only dropped or only added, and the marks for a wrong offset.
 
 The verdict, the standings and the reports are also compared with the model that tries every ordering, on the same small queries and on random ones of up to nine rows.

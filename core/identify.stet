@@ -3,13 +3,14 @@
 // It first chooses rows that account for the most values, and then gives them out so that many stay
 // in order. Where look-alikes differ in rank, keeping the very most in order is as hard as a
 // longest common subsequence, so both steps expect a value to belong near where it was returned.
-// If that leaves some out of order, it also tries an exact search for values that were only dropped
-// or only added.
+// If that leaves some out of order, it also tries exact searches for two common faults: values that
+// were only dropped or only added, and a page with the wrong offset.
 
 import ./in_order { Returned }
 import ./layout { Layout }
 import ./matching
 import ./nearest
+import ./overlaps
 
 // The rows of one answer that account for the most returned values. `values` is by id.
 pub fn most_rows<Value: Key + Copy + Owned>(
@@ -65,7 +66,8 @@ pub fn rows<Value: Key + Copy + Owned>(
 
   answer = nearest.find(layout, chosen.map(id => some(id))).answer.map(pick => pick.id)
   nearby = with_the_rest(keep_in_order(layout, values, returned, answer), values, returned, answer)
-  if count_in_order(layout, nearby) == chosen.size { return nearby }
+  kept = count_in_order(layout, nearby)
+  if kept == chosen.size { return nearby }
 
   // Values can only have been dropped, or only added, if the shorter side is all accounted for.
   if returned.size != answer.size and chosen.size == min(returned.size, answer.size) {
@@ -74,7 +76,9 @@ pub fn rows<Value: Key + Copy + Owned>(
     if in_turn.count(id => id is not none) == chosen.size { return in_turn }
   }
 
-  nearby
+  overlap = keep_overlap(values, returned, answer)
+  if overlap.count(id => id is not none) <= kept { return nearby }
+  with_the_rest(overlap, values, returned, answer)
 }
 
 fn count_in_order(layout: Layout, ids: [Size?]) -> Size {
@@ -111,6 +115,26 @@ fn ranks_in_turn<Value: Key + Copy + Owned>(
   // No tie has this rank, so the values that are left over get no row.
   ranks.grow_to(returned.size, layout.ties.size)
   ranks
+}
+
+// Gives a row to each returned value in the longest overlap with an answer, at either end. Where
+// nothing ties, an offset that's out by n leaves at most n values on each side outside it.
+fn keep_overlap<Value: Key + Copy + Owned>(
+  values: [Value],
+  returned: [Value],
+  answer: [Size],
+) -> List<Size?> {
+  claim matching.are_rows_for(result, values, returned)
+
+  shown = answer.map(id => values[id])
+  (too_late, too_early) = (overlaps.longest(shown, returned), overlaps.longest(returned, shown))
+  if too_late >= too_early {
+    return matching.hand_out(answer.last_items(too_late), values, returned)
+  }
+
+  before = returned.size - too_early
+  List<Size?>.filled(before, none)
+    + matching.hand_out(answer[..too_early], values, returned[before..])
 }
 
 // Gives the usable rows that haven't been kept to the values that have none.

@@ -19,6 +19,18 @@ fn check_few_values(edit rng: random.Rng) {
   check("an offset that's out by one", page, rows[11..50_011].map(n => n % 3), (1, 1), 0)
 
   bits = rows.map(_ => rng.below(2))
+  bit_page = Projection.of(rows, n => bits[n]).order_by(n => n).offset(20_000).limit(50_000)
+  for slip in [-20_000, -10, 10, 20_000] {
+    returned = bits[20_000 + slip..70_000 + slip]
+    unmatched = (returned.sum() - bits[20_000..70_000].sum()).abs()
+    report = bit_page.check(returned)
+    if report.missing.size + report.surplus.size + report.misplaced.size > 2 * slip.abs() {
+      panic("an offset that's out by {slip} gets too many marks")
+    }
+
+    check("an offset that's out by {slip}", bit_page, returned, (unmatched, unmatched), none)
+  }
+
   one_tie = Projection.of(rows, n => bits[n])
   check("two values in one tie, twice the limit", one_tie.limit(size / 2), bits, (0, size / 2), 0)
   for tie in [1, 3, size / 4] {
