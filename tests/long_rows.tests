@@ -95,6 +95,34 @@ test "text rows print whole if shortening would hide the whitespace that they di
     ]
 }
 
+data Hit { id: Int, title: Text, city: Text, score: Int }
+
+test "records print whole if shortening would hide the column that they differ in" {
+  hits = [7, 8].map(id => Hit { id, title: "Query results with ties", city: "Oslo", score: 9 })
+  report = Query.of(hits).order_by(hit => hit.id).check([Hit { ..hits[0], score: 8 }, hits[1]])
+  expect "{report}" == """
+    illegal: 1 missing, 1 surplus, 0 misplaced. The nearest legal answer:
+    +  0  Hit \{ id: 7, title: "Query results with ties", city: "Oslo", score: 9 }  missing: every legal answer has it
+       1  Hit \{ id: 8, title: "Query results with ties", city: "Osl...
+    -     Hit \{ id: 7, title: "Query results with ties", city: "Oslo", score: 8 }  surplus: returned at 0, but it isn't a qualifying row
+    """
+}
+
+fn url(n: Int) -> Text {
+  "https://docs.example.org/reference/queries/sorting-and-limits/section-{n}"
+}
+
+test "URLs under one long path print whole, marked or not, but copies of one don't" {
+  expect listed("{sorted([url(1), url(2)]).check([url(2), url(1)])}")
+    == ["~  0  \"{url(1)}\"  misplaced: returned out of order at 1", "   1  \"{url(2)}\""]
+
+  short = "\"{url(1)[..56]}..."
+  expect listed("{sorted([url(1)]).check([url(1), url(1)])}") == [
+    "   0  {short}",
+    "-     {short}  surplus: returned at 1, but it was returned more times than it qualifies",
+  ]
+}
+
 test "rows that differ in something else, or not at all, are shortened to look alike" {
   long = "a".repeat(200)
   expect listed("{Query.of(["{long} b", "{long} b", "{long}\tc"]).check([])}")
