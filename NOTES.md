@@ -1,7 +1,7 @@
 # Notes
 
 ## Open questions
-- **Should long text rows be shortened even if that hides a difference in their whitespace?** Every row of more than 60 columns is to be shortened. But a long text and the same text with a space at its end would then look alike, against rule 8. Here that rule wins: if a report lists text rows that differ only in whitespace, and that would look alike when shortened, it prints those rows whole. Rows that also differ in something else are shortened, and so are records, so those may look alike.
+None.
 
 ## Rules that must always hold
 1. An answer that some ordering of the ties gives is never rejected.
@@ -19,6 +19,7 @@
 13. Every note in a report is true.
 14. A row of 60 columns or fewer is never shortened, and whatever is shortened ends in "...".
 15. Shortening changes nothing else: not the verdict, the counts, the marks, the notes or which rows are listed.
+16. Shortening never makes two different rows of a listing look alike.
 
 ## Other rules
 - If several legal answers are equally near, the report gives one of them, and the same one each time.
@@ -34,4 +35,5 @@
 - Float keys tie only if they're equal, with no tolerance. 0.0 and -0.0 tie.
 - A report lines up its notes after the rows as they're printed, except after one that's printed whole and takes more than 120 columns. Quotes and escapes count toward a row's width. A control character or a direction mark that hasn't been escaped prints as U+FFFD.
 - In a text row, Unicode's whitespace from U+00A0 up prints as an escape. Nothing else is escaped beyond what a list does, so a zero-width character is invisible, and text inside a record prints as the record prints it.
+- Shortened rows look alike if they differ only in invisible characters, in kinds of blank of the same width, or in how an accent is encoded. A row also prints whole if it would look like a short row that ends in "...".
 - Shortening treats a flag or a joined emoji as one character. It only keeps escapes whole in a text row, so a record may be cut in the middle of one.

@@ -134,7 +134,9 @@ A report prints as "legal", or as the counts, the nearest answer and then the su
 
 To see the rows whole, use `describe`, which never shortens them. `report.describe(row => "{row}")` prints each row's own text, and `report.describe(row => "{[row]}")` prints it as a list of one, so that text is quoted. The report's fields hold whole rows too.
 
-Long rows that start the same way may look alike once they're shortened. If they're text rows that differ only in their spaces, tabs or line breaks, they're printed whole instead.
+If listed rows differ, but would look alike once shortened, each of them is printed whole, whatever its type and whether or not it's marked. Copies of one row are still shortened, unless they'd look like a different row.
+
+Different rows can still look alike when they're whole. They may differ by a zero-width character, a combining accent, a letter that looks like another, or a no-break space inside a tuple or a record, or their type's own text may leave out the difference. Compare the report's fields to tell those apart.
 
 ### In a failed test
 A test that fails by `verify` prints the report's raw fields, cut short, so it may show a few missing rows and no sign of the surplus ones. To get the listing, write the test this way:
@@ -187,7 +189,7 @@ These hold for a `Query` with any number of rows. The claims are in ties.stet an
 - How many of a row's missing copies are called required, and that a tied row could take the place of each of the others.
 - Which of several equally near answers is given, and the order of tied rows in the standings.
 - Everything about a printed report, including that it says "legal" just if `is_legal` is true. The proofs are about the report's fields.
-- That the listing shows every mark with the rows around it, tells apart text rows that differ only in whitespace, and stays in proportion to its rows, and that shortening changes nothing else in it.
+- That the listing shows every mark with the rows around it, tells apart text rows that differ only in whitespace, and stays in proportion to its rows. That shortening never makes different rows look alike, and changes nothing else in it.
 - Printing 100,000 long rows (test/large_rows.stet), which takes about half a second.
 - What a failed test prints (test/failure_text.sh).
 - That a key, a group or a `show` that isn't pure is refused (test/impure_keys.sh).

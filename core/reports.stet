@@ -114,7 +114,7 @@ spec fn has_no_repeats(marks: [Size]) -> Bool {
   every at in marks { marks.count_of(at) == 1 }
 }
 
-pub Report<Row: Shown, Where: Whereabouts> is Shown {
+pub Report<Row: Shown + Equal, Where: Whereabouts> is Shown {
   fn text(self) -> Text {
     if @is_legal { return "legal" }
 
@@ -139,47 +139,26 @@ fn row_text<Row: Shown>(row: Row) -> Text {
 // before U+00A0 are the plain space and control characters.
 fn is_lookalike(c: Char) -> Bool { c >= '\u{a0}' and c.is_space() }
 
-// Shortens each row that's too wide, unless that would hide the whitespace that tells two text rows
-// apart. A tester would be told that a row is missing, and that what seems the same row is surplus.
-fn shorten_rows<Row: Shown>(edit lines: List<Line<Row>>) {
-  var twins = Map<Likeness, List<(Size, Text)>>()
-  for at, edit line in lines {
+// Shortens each row that's too wide, unless it would then look like a different one. A tester would
+// be told that a row is missing, and that what seems the same row is surplus.
+fn shorten_rows<Row: Shown + Equal>(edit lines: List<Line<Row>>) {
+  if not lines.any(line => shortening.is_too_wide(line.text)) { return }
+
+  // A narrow row counts too, since its own text may end in "...".
+  var alike = Map<Text, List<(Size, Text)>>()
+  for at, line in lines {
     row = line.row else continue
-    if not shortening.is_too_wide(line.text) { continue }
 
     // Only a text row prints as something other than its own text.
-    own_text = "{row}"
-    is_text = line.text != printf.replace_control_chars(own_text)
+    is_text = line.text != printf.replace_control_chars("{row}")
     short = shortening.shorten(line.text, has_escapes: is_text)
-    whole = replace(edit line.text, short)
-    if is_text {
-      twins.get_or_insert(likeness(own_text, short), []).push((at, whole))
-    }
+    alike.get_or_insert(shortening.appearance(short), []).push((at, short))
   }
 
-  for _, rows in twins {
-    if rows.all(((_, whole)) => whole == rows[0].1) { continue }
-    for (at, whole) in rows { lines[at].text = whole }
+  for _, rows in alike {
+    if rows.any(((at, _)) => lines[at].row != lines[rows[0].0].row) { continue }
+    for (at, short) in rows { lines[at].text = short }
   }
-}
-
-// Text rows share this if they look alike when shortened, and differ in whitespace at most.
-data Likeness { visible: Text, without_whitespace: Text }
-
-fn likeness(row: Str, short: Str) -> Likeness {
-  Likeness {
-    visible: without(short, c => unicode.is_default_ignorable(c)),
-    without_whitespace: without(row, c => c.is_space()),
-  }
-}
-
-fn without(text: Str, is_dropped: fn(Char) -> Bool) -> Text {
-  var rest = ""
-  for c in text.chars {
-    if not is_dropped(c) { rest.push_char(c) }
-  }
-
-  rest
 }
 
 // How many rows are shown on each side of a marked one, or of a surplus row's gap.

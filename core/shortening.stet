@@ -20,6 +20,21 @@ pub fn shorten(row: Str, has_escapes: Bool) -> Text {
   "{row[..end]}{ellipsis}"
 }
 
+// What a reader sees of a printed row. Invisible characters and blanks at the end are left out, a
+// blank is as many spaces as it's wide, and an accent is joined to its letter.
+pub fn appearance(row: Str) -> Text {
+  var seen = ""
+  for c in row.chars {
+    if c.is_space() {
+      for _ in 0..unicode.char_width(c) { seen.push(' ') }
+    } else if not unicode.is_default_ignorable(c) {
+      seen.push_char(c)
+    }
+  }
+
+  unicode.nfc(seen.trim_end())
+}
+
 // Moves a cut back, if it's in the middle of an escape. This reads from the start, since a
 // backslash may be the end of an escape too.
 fn outside_escapes(row: Str, cut: Size) -> Size {

@@ -90,7 +90,7 @@ test "text rows print whole if shortening would hide the whitespace that they di
     == [
       "   0  \" {"a".repeat(55)}...",
       "+  1  \"{long}\"  {required}",
-      "   2  \"{"a".repeat(56)}...",
+      "   2  \"{long}b\"",
       "-     \"{long} \"  surplus: returned at 1, but it isn't a qualifying row",
     ]
 }
@@ -123,13 +123,17 @@ test "URLs under one long path print whole, marked or not, but copies of one don
   ]
 }
 
-test "rows that differ in something else, or not at all, are shortened to look alike" {
+test "a row's copies print whole too, if it would look like another row" {
   long = "a".repeat(200)
-  expect listed("{Query.of(["{long} b", "{long} b", "{long}\tc"]).check([])}")
-    == List.filled_by(3, at => "+  {at}  \"{"a".repeat(56)}...  {required}")
+  expect listed("{Query.of(["{long} b", "{long} b", "{long}\tc"]).check([])}") == [
+    "+  0  \"{long} b\"  {required}",
+    "+  1  \"{long} b\"  {required}",
+    "+  2  \"{long}\\x09c\"  {required}",
+  ]
 
   docs = ["{long} ", "{long}\n"].map(body => Doc { id: 7, title: "Ties", body })
-  expect listed("{Query.of(docs).check([])}").all(line => line.ends_with("a...  {required}"))
+  expect listed("{Query.of(docs).check([])}")
+    == List.filled_by(2, at => "+  {at}  {docs[at]}  {required}")
 }
 
 test "a row that isn't listed doesn't keep another one whole" {
@@ -196,7 +200,7 @@ test "any text or record prints as the model does" (seed: u32) {
 test "shortening changes nothing but the rows, and the notes line up after them" (seed: u32) {
   var rng = random.new(seed)
 
-  // The numbers keep any two from differing only in whitespace.
+  // These are too varied for two to look alike when shortened. alike_rows.tests has those.
   rows = List.filled_by(2 + rng.below(15), n => "{any_text(edit rng)}{n}")
   var returned = rows.filter(_ => rng.below(8) > 0)
   if rng.below(2) == 0 { returned.insert(rng.below(returned.size + 1), rows[0]) }
