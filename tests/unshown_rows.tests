@@ -1,5 +1,6 @@
 // Reports on rows that Stet only prints inside something else, such as optionals and bytes.
 import ties { Projection, Query }
+import ./shortening_model { shortened }
 
 data Person { city: Text?, score: Int }
 
@@ -26,4 +27,36 @@ test "a report on a binary column prints" {
     +  0  [1, 2]  missing: every legal answer has it
        1  [3]
     """
+}
+
+test "any optional or bytes print as inside a list, and are shortened like a record" (
+  text: Text?,
+  number: Int?,
+  bytes: List<u8>,
+  digest: [u8; 20],
+  blob: List<u8>?,
+  byte: u8,
+) {
+  long = text.map(it => "{it}\u{a0}\t".repeat(12))
+  expect_as_listed("{Query.of([text]).check([])}", "{[text]}")
+  expect_as_listed("{Query.of([long]).check([])}", "{[long]}")
+  expect_as_listed("{Query.of([number]).check([])}", "{[number]}")
+  expect_as_listed("{Query.of([some(number)]).check([])}", "{[some(number)]}")
+  expect_as_listed("{Query<List<u8>>.of([bytes]).check([])}", "{[bytes]}")
+  expect_as_listed("{Query.of([digest]).check([])}", "{[digest]}")
+  expect_as_listed("{Projection.of([0], _ => blob).check([])}", "{[blob]}")
+
+  // A byte is Shown, though a list of one isn't.
+  expect_as_listed("{Query.of([byte]).check([])}", "[{byte}]")
+}
+
+// The report has one row, which is the only item of the list.
+fn expect_as_listed(report: Str, list: Str) {
+  row = shortened(list[1..list.size - 1])
+  expect report.lines()[1] == "+  0  {row}  missing: every legal answer has it"
+}
+
+test "optionals that would look alike when shortened print whole" {
+  rows: List<Text?> = ["{"a".repeat(70)}1", "{"a".repeat(70)}2"]
+  expect "{Query.of(rows).check([])}".lines()[1..].all(line => line.contains("\")  missing"))
 }
