@@ -34,6 +34,6 @@ None.
 - A negative cap, offset or limit is the caller's mistake, and panics. So does a second cap, since the answer would depend on which came first. A second offset or limit replaces the first.
 - Float keys tie only if they're equal, with no tolerance. 0.0 and -0.0 tie.
 - A report lines up its notes after the rows as they're printed, except after one that's printed whole and takes more than 120 columns. Quotes and escapes count toward a row's width. A control character or a direction mark that hasn't been escaped prints as U+FFFD.
-- In a text row, Unicode's whitespace from U+00A0 up prints as an escape. Nothing else is escaped beyond what a list does, so a zero-width character is invisible, and text inside a record prints as the record prints it.
+- In a text row, Unicode's whitespace from U+00A0 up prints as an escape. Nothing else is escaped beyond what a list does, so a zero-width character is invisible, and text inside a record or an optional prints as it does there. A type whose own text is a LogLine that starts and ends with a quote counts as a text row.
 - Shortened rows look alike if they differ only in invisible characters, in kinds of blank of the same width, or in how an accent is encoded. A row also prints whole if it would look like a short row that ends in "...".
-- Shortening treats a flag or a joined emoji as one character. It only keeps escapes whole in a text row, so a record may be cut in the middle of one.
+- Shortening treats a flag or a joined emoji as one character. It only keeps escapes whole in a text row, so a record or an optional may be cut in the middle of one.

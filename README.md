@@ -127,7 +127,7 @@ The rows are still sorted by their exact scores. Two scores that are close can r
 ## Reading a report
 A report prints as "legal", or as the counts, the nearest answer and then the surplus rows. It shows two rows of the nearest answer on each side of a missing or misplaced row, and of each surplus row's gap. That gap is just after the last unmarked row that was returned before it, or at the start if there's none. No row is shown twice, and each run of hidden rows is one "...".
 
-`"{report}"` prints each row as it would inside a list. So text is quoted and escaped, as in `"a "` and `"a\nb"`, and numbers, records and types with their own text print as usual. In a text row, a no-break space and Unicode's other spaces are escaped too, as in `"a\u{a0}b"`. `report.describe(show)` prints what your function gives for each row, with no quotes.
+`"{report}"` prints each row as it would inside a list. So text is quoted and escaped, as in `"a "` and `"a\nb"`, and numbers, records and types with their own text print as usual. A nullable column prints as `some("Oslo")` or `none`, and a binary one as `[1, 2]`. In a text row, a no-break space and Unicode's other spaces are escaped too, as in `"a\u{a0}b"`. `report.describe(show)` prints what your function gives for each row, with no quotes.
 
 ### Long rows
 `"{report}"` shortens any row that's more than 60 columns wide, counting its quotes and escapes. It prints as much of the start as fits in 57 columns, and then "...". It doesn't cut through a character, or through an escape in a text row.
@@ -136,7 +136,7 @@ To see the rows whole, use `describe`, which never shortens them. `report.descri
 
 If listed rows differ, but would look alike once shortened, each of them is printed whole, whatever its type and whether or not it's marked. Copies of one row are still shortened, unless they'd look like a different row.
 
-Different rows can still look alike when they're whole. They may differ by a zero-width character, a combining accent, a letter that looks like another, or a no-break space inside a tuple or a record, or their type's own text may leave out the difference. Compare the report's fields to tell those apart.
+Different rows can still look alike when they're whole. They may differ by a zero-width character, a combining accent, a letter that looks like another, or a no-break space inside a tuple, a record or an optional, or their type's own text may leave out the difference. Compare the report's fields to tell those apart.
 
 ### In a failed test
 A test that fails by `verify` prints the report's raw fields, cut short, so it may show a few missing rows and no sign of the surplus ones. To get the listing, write the test this way:

@@ -7,6 +7,7 @@ import unicode
 import ./layout { Layout, Places }
 import ./nearest { Pick, Reason, Repair }
 import ./place_sets { PlaceSet }
+import ./row_texts { Wraps }
 import ./shortening
 
 // `nearest` is a legal answer with the fewest missing and surplus rows, and among those, the fewest
@@ -114,44 +115,27 @@ spec fn has_no_repeats(marks: [Size]) -> Bool {
   every at in marks { marks.count_of(at) == 1 }
 }
 
-pub Report<Row: Shown + Equal, Where: Whereabouts> is Shown {
+// A report prints if its rows would inside a list.
+pub Report<Row: Equal, Where: Whereabouts + Wraps<Row> of Shown> is Shown {
   fn text(self) -> Text {
     if @is_legal { return "legal" }
 
-    var lines = @lines(row => row_text(row))
-    shorten_rows(edit lines)
+    var lines = @lines(row => row_texts.text(Where.wrap(row)))
+    shorten_rows(edit lines, row => row_texts.is_text(Where.wrap(row)))
     @listing(lines)
   }
 }
 
-// A row prints as it does inside a list, where text is quoted and escaped.
-fn row_text<Row: Shown>(row: Row) -> Text {
-  rows: [read Row; 1] = [row]
-  list = "{rows}"
-  text = list[1..list.size - 1]
-
-  // A row that the list doesn't quote, such as a record, keeps its own text.
-  if not text.chars.any(c => is_lookalike(c)) or text == "{row}" { return text }
-  text.chars.map(c => if is_lookalike(c) { "\\u\{{Int(c).hex(1)}}" } else { "{c}" }).join("")
-}
-
-// A space or a line break that a list doesn't escape, and that would look like another one. Those
-// before U+00A0 are the plain space and control characters.
-fn is_lookalike(c: Char) -> Bool { c >= '\u{a0}' and c.is_space() }
-
 // Shortens each row that's too wide, unless it would then look like a different one. A tester would
 // be told that a row is missing, and that what seems the same row is surplus.
-fn shorten_rows<Row: Shown + Equal>(edit lines: List<Line<Row>>) {
+fn shorten_rows<Row: Equal>(edit lines: List<Line<Row>>, is_text: fn(Row) -> Bool) {
   if not lines.any(line => shortening.is_too_wide(line.text)) { return }
 
   // A narrow row counts too, since its own text may end in "...".
   var alike = Map<Text, List<(Size, Text)>>()
   for at, line in lines {
     row = line.row else continue
-
-    // Only a text row prints as something other than its own text.
-    is_text = line.text != printf.replace_control_chars("{row}")
-    short = shortening.shorten(line.text, has_escapes: is_text)
+    short = shortening.shorten(line.text, has_escapes: line.text.has('\\') and is_text(row))
     alike.get_or_insert(shortening.appearance(short), []).push((at, short))
   }
 

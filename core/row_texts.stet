@@ -1,0 +1,52 @@
+// How a row prints, when the caller gives no function for it.
+
+import ./layout { Places }
+import ./place_sets { PlaceSet }
+
+// Optionals and bytes aren't Shown, but a tuple that holds one is, and prints it as a list would.
+// So what has to be Shown is a row's tuple, and a bound can only name that as a trait's member.
+//
+// If rows met this trait, a caller that's generic in its rows would have to ask for it. So it's met
+// by a report's other type parameter, for rows of every type.
+pub trait Wraps<Row> {
+  type Wrapped
+  wrap(row: Row) -> Self.Wrapped uses nothing
+}
+
+Places is Wraps {
+  fn wrap(row: Row) -> (read Row, ()) { (row, ()) }
+}
+
+PlaceSet is Wraps {
+  fn wrap(row: Row) -> (read Row, ()) { (row, ()) }
+}
+
+// A row prints as it does inside a list, where text is quoted and escaped.
+pub fn text<Wrapped: Shown>(row: Wrapped) -> Text {
+  printed = as_in_list(row)
+
+  // A row that the list doesn't quote, such as a record, keeps its own text.
+  if not printed.chars.any(c => is_lookalike(c)) or not is_text(row) { return printed }
+  printed.chars.map(c => if is_lookalike(c) { "\\u\{{Int(c).hex(1)}}" } else { "{c}" }).join("")
+}
+
+// Whether a list quotes and escapes this row. A type's own text may be in quotes too, but then a
+// log shows the row just as it shows that text.
+pub fn is_text<Wrapped: Shown>(row: Wrapped) -> Bool {
+  printed = as_in_list(row)
+  if not ["\"", "'"].any(quote => printed.starts_with(quote) and printed.ends_with(quote)) {
+    return false
+  }
+
+  logged: LogLine = "{row}"
+  logged_text: LogLine = "{(printed, ())}"
+  logged != logged_text
+}
+
+fn as_in_list<Wrapped: Shown>(row: Wrapped) -> Text {
+  "{row}".trim_prefix("(").trim_suffix(", ())")
+}
+
+// A space or a line break that a list doesn't escape, and that would look like another one. Those
+// before U+00A0 are the plain space and control characters.
+fn is_lookalike(c: Char) -> Bool { c >= '\u{a0}' and c.is_space() }
