@@ -1,7 +1,7 @@
 # Notes
 
 ## Open questions
-None.
+- **Should `verify` fail with less than the whole report, so that a large failing test is never inconclusive?** It can't do both. `stet test` writes out every field of a failure, and repeats a shared set of places for each misplaced value. For now it keeps the whole report, and README.md says what to write instead.
 
 ## Rules that must always hold
 1. An answer that some ordering of the ties gives is never rejected.
@@ -25,7 +25,7 @@ None.
 - If several legal answers are equally near, the report gives one of them, and the same one each time.
 - The marks go by order and not by position, so a row may be called misplaced though it's in its own place, as 2 may if 1, 2, 3 comes back reversed.
 - The same sort keys choose a group's best rows and order the answer.
-- If several reasons are true of a surplus row, it gets the first of these: it doesn't qualify, the nearest answer already has all its copies, its group is full, the offset skips it, it's past the limit, its tie is full.
+- If several reasons are true of a surplus row, it gets the first of these: it doesn't qualify, the nearest answer already has all its copies, its group is full, the offset skips it, it's past the limit, its tie is full. Its group may be full of rows that aren't listed.
 - A surplus value gets the first of those reasons that's true of any look-alike that the nearest answer leaves out.
 - A missing value says "every legal answer has it" if its tie can't do without that copy, even if the value was returned elsewhere.
 - A shown value's standing is listed where its best row would be. Among tied rows, that's the one that was given first.

@@ -55,7 +55,7 @@ A `Query` compares returned rows whole, and a row can be of any type that can be
 | Call | What it returns |
 |-|-|
 | `accepts(returned)` | Whether the rows are a legal answer. |
-| `verify(returned)` | Nothing, but it fails with the `Report` if they aren't. A test then prints its raw fields, and not the listing. |
+| `verify(returned)` | Nothing, but it fails with the `Report` if they aren't. A test then prints its raw fields, and not the listing. For a large answer, see "In a failed test". |
 | `check(returned)` | A `Report`, with `is_legal`, the `nearest` legal answer, and its `missing`, `surplus` and `misplaced` rows. Print it with `"{report}"` or `report.describe(show)`. |
 | `standings()` | For each distinct row, its `role()` (`:required`, `:optional` or `:excluded`), how many copies an answer has (`at_least` and `at_most`), and the `places` where it can stand. |
 
@@ -122,7 +122,7 @@ The rows are still sorted by their exact scores. Two scores that are close can r
   - Where nothing ties, an offset that's out by n, in either direction, gets 2n marks at most.
 
   Any other answer whose values came back far from their places may get thousands of misplaced ones that it could do without. That includes a wrong offset among ties, or along with another fault, and a long stretch of dropped values along with an added one. Those marks still turn what was returned into the nearest answer, but needn't mean that the sort is at fault.
-- **A misplaced value's note names ten runs of places at most,** and then says "and others up to" the last. Its `places` has them all. So a test that fails by `verify` may have too many raw fields to print, while the listing below stays in proportion to the rows.
+- **A misplaced value's note names ten runs of places at most,** and then says "and others up to" the last. Its `places` has them all. So the listing stays in proportion to the rows, but a test that fails by `verify` may have too many raw fields to print, as "In a failed test" says.
 
 ## Reading a report
 A report prints as "legal", or as the counts, the nearest answer and then the surplus rows. It shows two rows of the nearest answer on each side of a missing or misplaced row, and of each surplus row's gap. That gap is just after the last unmarked row that was returned before it, or at the start if there's none. No row is shown twice, and each run of hidden rows is one "...".
@@ -146,6 +146,19 @@ expect "{query.check(returned)}" == "legal"
 ```
 
 That failure starts with the counts, as in `illegal: 5 missing, 5 surplus, 0 misplaced`. `stet test` cuts a long listing short on the screen, but all of its lines are in the file that it names after `whole values:`. It doesn't name one if you pass `-v`. Long rows are shortened there too, so to get them whole, compare what `describe` gives with "legal".
+
+**On a large answer, `verify` can leave a failing test inconclusive.** It fails with the whole report, and `stet test` tries to write out all of that, with a copy of `places` for each misplaced value. Say that shown values alternate, but come back sorted:
+
+| Values | What `stet test` says |
+|-|-|
+| 1,000 | The test failed, with the report's raw fields. |
+| 5,000 | The test failed, with just "a call failed here". |
+| 10,000 | `INCONCLUSIVE`: the test "wasn't checked", as it didn't finish within the limit of 64 MiB. |
+| 100,000 | The test "wasn't checked", and ran out of time. |
+
+In each of those the answer was illegal, and the test doesn't pass. So beyond a few thousand shown values, compare the listing with "legal", as above, which fails properly on all 100,000 in about two seconds.
+
+Rows that take more than 64 MiB in all do the same to any `verify`, and to a listing that prints them whole. For those, write `expect query.accepts(returned)`, which gives just the verdict.
 
 ## What's proved
 These hold for a `Query` with any number of rows. The claims are in ties.stet and proved.stet. Less is proved of a `Projection`, as the next section says.

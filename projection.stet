@@ -93,7 +93,9 @@ pub fn Projection.accepts(self, returned: [Value]) -> Bool {
   true
 }
 
-// Fails with the report unless the returned values are legal.
+// Fails with the report unless the returned values are legal. With thousands of misplaced values,
+// that may be too much for a test to print, and it's then called inconclusive. For a large answer,
+// expect "{query.check(returned)}" to be "legal".
 pub fn Projection.verify(self, returned: [Value]) fails Report<Value, PlaceSet> {
   claim succeeds == @is_obtainable(returned)
 
