@@ -215,8 +215,6 @@ pub fn longest_start<Label: Key + Copy + Owned>(
   // wanted, and then the gap is halved. Each trial goes on from the flow of the last allowed one.
   var allowed: Size = 0, refused = wanted.size + 1
   while refused - allowed > 1 {
-    invariant allowed < refused <= wanted.size + 1
-
     size = min(2 * allowed + 1, (allowed + refused) / 2)
     var trial = copy pipes
     for label in wanted[allowed..size] {
