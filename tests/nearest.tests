@@ -21,6 +21,15 @@ test "only the row that jumped ahead is misplaced" {
   expect report.misplaced == [Misplaced { row: 30, returned_at: 0, nearest_at: 2, places }]
 }
 
+test "a row can be misplaced though it's in its own place" {
+  expect "{Query.of([1, 2, 3]).order_by(n => n).check([3, 2, 1])}" == """
+    illegal: 0 missing, 0 surplus, 2 misplaced. The nearest legal answer:
+    ~  0  1  misplaced: returned out of order at 2
+    ~  1  2  misplaced: returned out of order at 1
+       2  3
+    """
+}
+
 test "a replacement takes the place of the row that it replaces" {
   report = by_tens([10, 11, 12, 13]).limit(3).check([13, 99, 12])
   expect report.nearest == [13, 10, 12]
@@ -37,6 +46,13 @@ test "each surplus row says why" {
     (40, :past_limit),
     (99, :not_qualifying),
   ]
+}
+
+test "an offset past the end skips even the last row" {
+  expect "{Query.of([1, 2, 3]).order_by(n => n).offset(5).check([3])}" == """
+    illegal: 0 missing, 1 surplus, 0 misplaced. The nearest legal answer:
+    -    3  surplus: returned at 0, but the offset skips it
+    """
 }
 
 test "no legal answer is nearer, in any small world" {

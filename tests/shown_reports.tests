@@ -59,6 +59,76 @@ test "if the look-alikes that are left out have different reasons, the first rea
   expect query.check(["a", "b"]).surplus.map(it => it.reason) == [:over_cap]
 }
 
+test "the offset is given as the reason before the limit is" {
+  query = Projection.of([1, 2, 3, 4, 5, 6], n => n % 2).order_by(n => n).offset(2).limit(3)
+  expect "{query.check([0, 1, 0])}" == """
+    illegal: 1 missing, 1 surplus, 0 misplaced. The nearest legal answer:
+    +  0  1  missing: every legal answer has it
+       1  0
+       2  1
+    -     0  surplus: returned at 2, but the offset skips it
+    """
+}
+
+test "with no qualifying rows, there are no standings, and any value is surplus" {
+  query = Projection.of(List<Int>(), n => n)
+  expect query.standings().is_empty()
+  expect "{query.check([])}" == "legal"
+  expect "{query.check([7])}" == """
+    illegal: 0 missing, 1 surplus, 0 misplaced. The nearest legal answer:
+    -    7  surplus: returned at 0, but it isn't a qualifying row
+    """
+}
+
+data Resident { city: Text?, score: Int? }
+
+test "both a shown value and a sort key may be null" {
+  people = [
+    Resident { city: "Oslo", score: 9 },
+    Resident { city: "Lima", score: none },
+    Resident { city: none, score: none },
+    Resident { city: "Oslo", score: 7 },
+  ]
+  query = Projection
+    .of(people, person => person.city)
+    .order_by_optional(person => person.score, :first, :descending)
+    .limit(3)
+
+  standings = query.standings()
+  expect standings.map(it => (it.row, it.copies)) == [("Lima", 1), (none, 1), ("Oslo", 2)]
+  expect standings.all(it => it.at_least == 1 and it.at_most == 1)
+  expect standings.map(it => it.places.map(places => "{places}")) == ["0 to 1", "0 to 1", "2"]
+
+  expect "{query.check([none, "Lima", "Oslo"])}" == "legal"
+  expect "{query.check(["Oslo", none, "Lima"])}" == """
+    illegal: 0 missing, 0 surplus, 1 misplaced. The nearest legal answer:
+       0  none
+       1  some("Lima")
+    ~  2  some("Oslo")  misplaced: returned out of order at 0
+    """
+}
+
+data Player { name: Text, team: Text?, score: Int }
+
+test "rows whose group is null share one cap" {
+  players = [
+    Player { name: "a", team: none, score: 9 },
+    Player { name: "b", team: none, score: 8 },
+    Player { name: "c", team: "red", score: 7 },
+  ]
+  query = Projection
+    .of(players, player => (player.name, player.team))
+    .order_by(player => player.score, :descending)
+    .cap_per_group(1, player => player.team)
+
+  expect "{query.check(players.map(player => (player.name, player.team)))}" == """
+    illegal: 0 missing, 1 surplus, 0 misplaced. The nearest legal answer:
+       0  ("a", none)
+       1  ("c", some("red"))
+    -     ("b", none)         surplus: returned at 1, but its group is full
+    """
+}
+
 test "a misplaced value's note names all its places, if it has a choice" {
   query = names("a9 b8 c7 a6 d6 a5")
   expect query.check(["b", "c", "a", "d", "a", "a"]).describe(name => name) == """

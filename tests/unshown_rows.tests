@@ -56,6 +56,16 @@ fn expect_as_listed(report: Str, list: Str) {
   expect report.lines()[1] == "+  0  {row}  missing: every legal answer has it"
 }
 
+test "copies of one long optional are shortened" {
+  row: Text? = "a".repeat(70)
+  short = "some(\"{"a".repeat(51)}..."
+  expect "{Query.of([row]).check([row, row])}" == """
+    illegal: 0 missing, 1 surplus, 0 misplaced. The nearest legal answer:
+       0  {short}
+    -     {short}  surplus: returned at 1, but it was returned more times than it qualifies
+    """
+}
+
 test "optionals that would look alike when shortened print whole" {
   rows: List<Text?> = ["{"a".repeat(70)}1", "{"a".repeat(70)}2"]
   expect "{Query.of(rows).check([])}".lines()[1..].all(line => line.contains("\")  missing"))
