@@ -123,15 +123,14 @@ pub fn Projection.check(self, returned: [Value]) -> Report<Value, PlaceSet> {
   }
 
   plan = @query.layout()
-  chosen = identify.most_rows(plan, @values, returned)
-  ids = identify.rows(plan, @values, returned, chosen)
-  repair = nearest.find(plan, ids)
-  if returned.size - repair.rejects.size != chosen.size {
+  found = identify.rows(plan, @values, returned)
+  repair = nearest.find(plan, found.ids)
+  if returned.size - repair.rejects.size != found.most_that_fit {
     panic("the nearest answer has as many of the returned values as fit")
   }
 
   report = reports.build(false, repair, plan, @values, returned)
-  proof shown_report_is_true(self, plan, repair, report, returned, ids)
+  proof shown_report_is_true(self, plan, repair, report, returned, found.ids)
   shown_notes.rewrite(report, repair.answer, plan, @values)
 }
 
