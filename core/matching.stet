@@ -6,7 +6,7 @@
 
 part proofs/matching
 
-import graph
+import ./flows { Inlet, Network }
 import ./layout { Layout }
 import ./room { Room }
 import ./shape
@@ -52,7 +52,7 @@ pub fn by_tie<Value: Key + Copy + Owned>(
     }
   }
 
-  labels = with_ranks(values, layout.kinds.map(kind => kind.rank))
+  labels = labels_by_tie(layout, values)
   wanted_labels = with_ranks(wanted, ranks)
   found = largest(layout, labels, wanted_labels)
   prove every rows: List<Entry> {
@@ -66,6 +66,14 @@ pub fn by_tie<Value: Key + Copy + Owned>(
   }
 
   found
+}
+
+// Labels each row with its rank and its value, so that only look-alikes that tie share a label.
+pub fn labels_by_tie<Value: Copy + Owned>(layout: Layout, values: [Value]) -> List<(Size, Value)> {
+  claim result.size == values.size and values.size == layout.kinds.size
+  claim every id, label in result { label == (layout.kinds[id].rank, values[id]) }
+
+  with_ranks(values, layout.kinds.map(kind => kind.rank))
 }
 
 fn with_ranks<Value: Copy + Owned>(values: [Value], ranks: [Size]) -> List<(Size, Value)> {
@@ -129,10 +137,6 @@ fn ceiling<Label: Key + Copy + Owned>(
   fitted + wanted.count(label => not scarce.has(label))
 }
 
-const source = 0
-const sink = 1
-const first_tie = 2
-
 // Returns the chosen rows, and the labels on the source's side of a minimum cut.
 fn search<Label: Key + Copy + Owned>(
   layout: Layout,
@@ -140,117 +144,38 @@ fn search<Label: Key + Copy + Owned>(
   wanted: [Label],
   start: [Size],
 ) -> (List<Size>, Set<Label>) {
-  first_cell = first_tie + layout.ties.size
-  first_label = first_cell + layout.cells.size
+  var network = Network()
+  ties = layout.ties.map(tie => network.add_pool(tie.places.size()))
+  var cell_ranks = List.filled(layout.cells.size, Size(0))
+  for kind in layout.kinds { cell_ranks[kind.cell] = kind.rank }
+  cells = List.filled_by(layout.cells.size, number => {
+    network.add_pool(layout.cells[number].quota, inside: ties[cell_ranks[number]])
+  })
 
-  // Each tie, cell and label has one pipe of its own, at the same position as its node.
-  var pipes = List.filled(first_label, Pipe { from: sink, to: sink, capacity: 0 })
-  for kind in layout.kinds {
-    (tie, cell) = (first_tie + kind.rank, first_cell + kind.cell)
-    pipes[tie] = Pipe { from: tie, to: sink, capacity: layout.ties[kind.rank].places.size() }
-    pipes[cell] = Pipe { from: cell, to: tie, capacity: layout.cells[kind.cell].quota }
-  }
-
-  var nodes = Map<Label, Size>()
+  var inlets = Map<Label, Inlet>()
   for label in wanted {
-    node = copy nodes.get_or_insert(label, pipes.size)
-    if node == pipes.size { pipes.push(Pipe { from: source, to: node, capacity: 0 }) }
-    pipes[node].capacity += 1
+    network.want(inlets.get_or_insert_by(label, () => network.add_inlet()))
   }
 
-  // The rows' pipes come after those.
-  first_row = pipes.size
   started = Set.of(start)
-  var candidates = List<Size>()
+  var candidates = List<(Size, flows.Row)>()
   for id, kind in layout.kinds {
-    label = nodes.get(labels[id]) else continue
-    (tie, cell, row) = (first_tie + kind.rank, first_cell + kind.cell, pipes.size)
-    candidates.push(id)
-    pipes.push(Pipe { from: label, to: cell, capacity: 1 })
+    inlet = inlets.get(labels[id]) else continue
+    row = network.add_row(inlet, cells[kind.cell])
+    candidates.push((id, row))
     if started.has(id) {
-      for pipe in [label, row, cell, tie] { pipes[pipe].flow += 1 }
+      network.choose(row, inlet, cells[kind.cell], ties[kind.rank])
     }
   }
 
-  is_source_side = fill(edit pipes, first_row)
-  var chosen = List<Size>()
-  for index, id in candidates {
-    if pipes[first_row + index].flow == 1 { chosen.push(id) }
+  cut = network.fill()
+  chosen = candidates.filter_map(((id, row)) => if network.is_chosen(row) { id } else { none })
+  var scarce = Set<Label>()
+  for label, inlet in inlets {
+    if cut.is_on_source_side(inlet) { scarce.add(label) }
   }
 
-  (chosen, Set.of(wanted.filter(label => is_source_side[nodes[label]])))
-}
-
-// The size of the longest start of `wanted` that `is_allowed`, given its size and how many of its
-// labels these rows of one tie can account for within their cells' quotas. Whatever is shorter than
-// an allowed start has to be allowed too.
-pub fn longest_start<Label: Key + Copy + Owned>(
-  layout: Layout,
-  tied: [Size],
-  labels: [Label],
-  wanted: [Label],
-  is_allowed: fn(size: Int, matched: Int) -> Bool,
-) -> Size {
-  claim result <= wanted.size
-
-  // As in `search`, a cell's or a label's own pipe is at its node, and the rows' pipes come last.
-  var pipes = List.filled(sink + 1, Pipe { from: sink, to: sink, capacity: 0 })
-  var cells = Map<Size, Size>(), nodes = Map<Label, Size>(), row_pipes = List<Pipe>()
-  for id in tied {
-    number = layout.kinds[id].cell
-    cell = copy cells.get_or_insert(number, pipes.size)
-    if cell == pipes.size {
-      pipes.push(Pipe { from: cell, to: sink, capacity: layout.cells[number].quota })
-    }
-
-    label = copy nodes.get_or_insert(labels[id], pipes.size)
-    if label == pipes.size { pipes.push(Pipe { from: source, to: label, capacity: 0 }) }
-    row_pipes.push(Pipe { from: label, to: cell, capacity: 1 })
-  }
-
-  node_count = pipes.size
-  pipes.append(row_pipes)
-
-  // The size doubles until it's too large, so that a short start costs little however much is
-  // wanted, and then the gap is halved. Each trial goes on from the flow of the last allowed one.
-  var allowed: Size = 0, refused = wanted.size + 1
-  while refused - allowed > 1 {
-    size = min(2 * allowed + 1, (allowed + refused) / 2)
-    var trial = copy pipes
-    for label in wanted[allowed..size] {
-      if nodes.get(label) is some(node) { trial[node].capacity += 1 }
-    }
-
-    _ = fill(edit trial, node_count)
-    if is_allowed(size, trial[node_count..].sum(pipe => pipe.flow)) {
-      pipes = trial
-      allowed = size
-    } else {
-      refused = size
-    }
-  }
-
-  allowed
-}
-
-data Pipe { from: Size, to: Size, capacity: Size, flow: Size = 0 }
-
-// Raises the flow to a maximum. Returns which nodes the source could still send more to.
-fn fill(edit pipes: List<Pipe>, node_count: Size) -> List<Bool> {
-  // A pipe has an edge for what it can still take, and one back for what it can give up.
-  var edges = List<(Int, Int)>(), capacities = List<u32>()
-  for pipe in pipes {
-    edges.extend([(pipe.from, pipe.to), (pipe.to, pipe.from)])
-    capacities.extend([u32(pipe.capacity - pipe.flow), u32(pipe.flow)])
-  }
-
-  network = graph.Network.from_edges(node_count, edges) else panic("there are too many rows")
-  added = network.max_flow(source, sink, capacities)
-  for at, edit pipe in pipes {
-    pipe.flow += Int(added.edge_flows[2 * at]) - Int(added.edge_flows[2 * at + 1])
-  }
-
-  added.is_source_side
+  (chosen, scarce)
 }
 
 // What a choice is measured against. These definitions are only for claims.

@@ -2,6 +2,7 @@
 
 import ./layout { Layout }
 import ./look_alikes { Share }
+import ./matching
 import ./nearest { Pick, Reason }
 import ./place_sets { PlaceSet }
 import ./reports { Misplaced, Missing, Report, Surplus }
@@ -49,7 +50,7 @@ fn required_places<Value: Key + Copy + Owned>(
   values: [Value],
   answer: [Pick],
 ) -> List<Bool> {
-  labels = List.filled_by(values.size, id => (layout.kinds[id].rank, values[id]))
+  labels = matching.labels_by_tie(layout, values)
   var owed = Map<(Size, Value), Int>()
   for label, ids in layout.ids_in_order().group_by(id => labels[id]) {
     owed[label] = Share.of(layout, ids).at_least

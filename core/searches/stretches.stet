@@ -1,6 +1,7 @@
 // Finds the rows of a legal answer that only had values dropped, or only had them added, however
 // far that moved the others. Each tie in turn takes a stretch of the returned values.
 
+import ../flows { Inlet, Network, Pool }
 import ../layout { Layout }
 import ../matching
 
@@ -37,10 +38,10 @@ fn ranks_in_turn<Value: Key + Copy + Owned>(
     size = if has_surplus {
       // It ends with the value that fills the last place, or else takes all that's left.
       front = rest[..rest.size - 1]
-      matching.longest_start(layout, tied, values, front, (_, matched) => matched < places) + 1
+      longest_start(layout, tied, values, front, (_, matched) => matched < places) + 1
     } else {
       front = rest.first_items(places)
-      matching.longest_start(layout, tied, values, front, (size, matched) => matched == size)
+      longest_start(layout, tied, values, front, (size, matched) => matched == size)
     }
 
     ranks.grow_by(size, layout.kinds[tied[0]].rank)
@@ -49,4 +50,47 @@ fn ranks_in_turn<Value: Key + Copy + Owned>(
   // No tie has this rank, so the values that are left over get no row.
   ranks.grow_to(returned.size, layout.ties.size)
   ranks
+}
+
+// The size of the longest start of `wanted` that `is_allowed`, given its size and how many of its
+// values these rows of one tie can account for within their cells' quotas. Whatever is shorter than
+// an allowed start has to be allowed too.
+fn longest_start<Value: Key + Copy + Owned>(
+  layout: Layout,
+  tied: [Size],
+  values: [Value],
+  wanted: [Value],
+  is_allowed: fn(size: Int, matched: Int) -> Bool,
+) -> Size {
+  claim result <= wanted.size
+
+  // This runs for every tie, so the network only has this tie's cells and values.
+  var network = Network(), cells = Map<Size, Pool>(), inlets = Map<Value, Inlet>()
+  rows = tied.map(id => {
+    number = layout.kinds[id].cell
+    cell = cells.get_or_insert_by(number, () => network.add_pool(layout.cells[number].quota))
+    inlet = inlets.get_or_insert_by(values[id], () => network.add_inlet())
+    network.add_row(inlet, cell)
+  })
+
+  // The size doubles until it's too large, so that a short start costs little however much is
+  // wanted, and then the gap is halved. Each trial goes on from the flow of the last allowed one.
+  var allowed: Size = 0, refused = wanted.size + 1
+  while refused - allowed > 1 {
+    size = min(2 * allowed + 1, (allowed + refused) / 2)
+    var trial = copy network
+    for value in wanted[allowed..size] {
+      if inlets.get(value) is some(inlet) { trial.want(inlet) }
+    }
+
+    _ = trial.fill()
+    if is_allowed(size, rows.count(row => trial.is_chosen(row))) {
+      network = trial
+      allowed = size
+    } else {
+      refused = size
+    }
+  }
+
+  allowed
 }
