@@ -187,7 +187,7 @@ These hold for a `Query` with any number of rows. The claims are in ties.stet an
 - A page of top scores that's too short, when there's no cap or offset.
 - An answer that has a row but lacks a copy of a strictly better one, unless the cap could have removed that copy. With an offset, this only covers left-out rows that are worse than the answer's first.
 
-**Shortening** (core/shortening.stet)
+**Shortening** (core/printing/shortening.stet)
 - Shortening leaves a row of 60 columns or fewer as it is, and ends any other in "...". That the result fits in 60 columns, where it's cut, and which rows a report shortens are only tested.
 
 ### Where the proofs stop

@@ -1,7 +1,7 @@
 // How a row prints, when the caller gives no function for it.
 
-import ./layout { Places }
-import ./place_sets { PlaceSet }
+import ../layout { Places }
+import ../place_sets { PlaceSet }
 
 // Optionals and bytes aren't Shown, but a tuple that holds one is, and prints it as a list would.
 // So what has to be Shown is a row's tuple, and a bound can only name that as a trait's member.
@@ -30,8 +30,18 @@ pub fn text<Wrapped: Shown>(row: Wrapped) -> Text {
   printed.chars.map(c => if is_lookalike(c) { "\\u\{{Int(c).hex(1)}}" } else { "{c}" }).join("")
 }
 
-// Whether a list quotes and escapes this row. A type's own text may be in quotes too, but then a
-// log shows the row just as it shows that text.
+// Whether this row is text or a character, which a list quotes and escapes.
+//
+// Generic code can't ask for a row's type, and the quotes don't settle it, since a type's own text
+// may be in quotes too. But a log escapes whatever text it's given. So this logs the row, and then
+// logs what the row printed as:
+//
+//   The row                        Prints as   The row's log   Its print's log
+//   the text a                     "a"         "a"             "\x22a\x22"
+//   a type whose own text is "a"   "a"         "\x22a\x22"     "\x22a\x22"
+//
+// The two differ just if the quotes came from the printing. A log doesn't escape a type whose own
+// text is a LogLine, so one of those that's in quotes counts as text.
 pub fn is_text<Wrapped: Shown>(row: Wrapped) -> Bool {
   printed = as_in_list(row)
   if not ["\"", "'"].any(quote => printed.starts_with(quote) and printed.ends_with(quote)) {
@@ -43,6 +53,8 @@ pub fn is_text<Wrapped: Shown>(row: Wrapped) -> Bool {
   logged != logged_text
 }
 
+// `wrap` put the row in a tuple beside (), so it prints as in `("a", ())`. This takes the tuple's
+// own punctuation off again.
 fn as_in_list<Wrapped: Shown>(row: Wrapped) -> Text {
   "{row}".trim_prefix("(").trim_suffix(", ())")
 }
