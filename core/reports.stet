@@ -36,21 +36,21 @@ pub data Misplaced<Row, Where = Places> {
   places: Where,
 }
 
-// `distinct` has the row for each id.
+// For a Projection, `rows_by_id` has what each row shows, so its items may repeat.
 pub fn build<Row: Copy + Owned>(
   is_legal: Bool,
   repair: Repair,
   layout: Layout,
-  distinct: [Row],
+  rows_by_id: [Row],
   returned: [Row],
 ) -> Report<Row> {
-  claim result.is_legal == is_legal and shows(result, repair, layout, distinct, returned)
+  claim result.is_legal == is_legal and is_built_from(result, repair, layout, rows_by_id, returned)
 
   var missing = List<Missing<Row>>(), misplaced = List<Misplaced<Row>>()
   for nearest_at, pick in repair.answer {
-    invariant are_marks_of(missing, misplaced, repair.answer[..nearest_at], layout, distinct)
+    invariant are_marks_of(missing, misplaced, repair.answer[..nearest_at], layout, rows_by_id)
 
-    row = distinct[pick.id]
+    row = rows_by_id[pick.id]
     match pick.origin {
       :kept(_) => {}
       :missing(is_required) => missing.push(Missing { row, nearest_at, is_required })
@@ -65,7 +65,7 @@ pub fn build<Row: Copy + Owned>(
     Surplus { row: returned[reject.at], returned_at: reject.at, reason: reject.reason }
   })
 
-  nearest_rows = repair.answer.map(pick => distinct[pick.id])
+  nearest_rows = repair.answer.map(pick => rows_by_id[pick.id])
   Report { is_legal, missing, surplus, misplaced, nearest: nearest_rows }
 }
 

@@ -10,7 +10,7 @@ fn main() {
   check("different starts", numbered, row => "\"{row[..56]}...")
   check("copies of one row", List.filled(size, filler), row => "\"{row[..56]}...")
 
-  // These would all look alike when shortened, so they mustn't be compared in pairs.
+  // These would all print alike when shortened, so they mustn't be compared in pairs.
   check("the same start", List.filled_by(size, n => "{filler}{n}"), row => "\"{row}\"")
 
   // Only their spaces tell these apart, so they're printed whole.

@@ -26,8 +26,10 @@ pub fn text<Wrapped: Shown>(row: Wrapped) -> Text {
   printed = as_in_list(row)
 
   // A row that the list doesn't quote, such as a record, keeps its own text.
-  if not printed.chars.any(c => is_lookalike(c)) or not is_text(row) { return printed }
-  printed.chars.map(c => if is_lookalike(c) { "\\u\{{Int(c).hex(1)}}" } else { "{c}" }).join("")
+  if not printed.chars.any(c => is_unescaped_space(c)) or not is_text(row) { return printed }
+  printed.chars
+    .map(c => if is_unescaped_space(c) { "\\u\{{Int(c).hex(1)}}" } else { "{c}" })
+    .join("")
 }
 
 // Whether this row is text or a character, which a list quotes and escapes.
@@ -59,6 +61,6 @@ fn as_in_list<Wrapped: Shown>(row: Wrapped) -> Text {
   "{row}".trim_prefix("(").trim_suffix(", ())")
 }
 
-// A space or a line break that a list doesn't escape, and that would look like another one. Those
-// before U+00A0 are the plain space and control characters.
-fn is_lookalike(c: Char) -> Bool { c >= '\u{a0}' and c.is_space() }
+// A space or a line break that a list doesn't escape, and that could be taken for another one.
+// Those before U+00A0 are the plain space and control characters.
+fn is_unescaped_space(c: Char) -> Bool { c >= '\u{a0}' and c.is_space() }

@@ -2,14 +2,15 @@
 
 part of ties
 
-proof fn shown_answer_is_obtainable<Row: Key + Copy + Owned>(
+proof fn nearest_is_obtainable<Row: Key + Copy + Owned>(
   query: Query<Row>,
   plan: Layout,
   repair: Repair,
   report: Report<Row>,
   returned: [Row],
 ) {
-  require query.is_laid_out(plan), reports.shows(report, repair, plan, query.distinct, returned)
+  require query.is_laid_out(plan),
+    reports.is_built_from(report, repair, plan, query.distinct, returned)
   require plan.shape.is_legal(nearest.entries_of(plan, repair.answer))
   claim query.numbered(report.nearest) == nearest.entries_of(plan, repair.answer)
   claim query.is_obtainable(report.nearest)
@@ -37,7 +38,7 @@ proof fn report_is_true<Row: Key + Copy + Owned>(
 ) {
   require query.is_laid_out(plan), query.are_ids_of(ids, returned)
   require repair.is_nearest(plan, ids),
-    reports.shows(report, repair, plan, query.distinct, returned)
+    reports.is_built_from(report, repair, plan, query.distinct, returned)
   claim query.is_obtainable(report.nearest) and report.marks_difference(returned)
   claim query.is_unbeaten(report, returned)
   claim query.is_obtainable(returned)
@@ -47,8 +48,8 @@ proof fn report_is_true<Row: Key + Copy + Owned>(
     every at: Size { it.places.has(at) == query.can_stand_at(it.row, at) }
   }
 
-  reports.shown_repair_marks_difference(report, repair, plan, query.distinct, returned, ids)
-  shown_answer_is_obtainable(query, plan, repair, report, returned)
+  reports.built_report_marks_difference(report, repair, plan, query.distinct, returned, ids)
+  nearest_is_obtainable(query, plan, repair, report, returned)
   reports.both_sides_add_up(report, returned)
   prove every other: Report<Row> {
     if query.is_obtainable(other.nearest) and other.marks_difference(returned) {
@@ -179,17 +180,17 @@ proof fn unmarked_rows_can_be_kept<Row: Key + Copy + Owned>(
   require query.is_laid_out(plan), query.are_ids_of(ids, returned), other.marks_difference(returned)
   require query.all_qualify(other.nearest), plan.shape.is_legal(query.numbered(other.nearest))
 
-  spec rival = as_returned(reports.gaps(returned.size, other.taken_out()), ids)
+  spec rival = as_returned(reports.unmarked_positions(returned.size, other.taken_out()), ids)
 
   claim in_order.can_keep(plan, nearest.qualifying_rows(ids), rival)
   claim rival.size == reports.unmarked(returned, other.taken_out()).size
 
   rows = reports.unmarked(returned, other.taken_out())
-  from = reports.gaps(returned.size, other.taken_out())
-  to = reports.gaps(other.nearest.size, other.put_in())
+  from = reports.unmarked_positions(returned.size, other.taken_out())
+  to = reports.unmarked_positions(other.nearest.size, other.put_in())
   answer = query.numbered(other.nearest)
-  reports.unmarked_are_at_gaps(returned, other.taken_out())
-  reports.unmarked_are_at_gaps(other.nearest, other.put_in())
+  reports.unmarked_are_at_their_positions(returned, other.taken_out())
+  reports.unmarked_are_at_their_positions(other.nearest, other.put_in())
   prove from.size == to.size
 
   prove every index, row in rival {

@@ -2,16 +2,17 @@
 
 part of reports
 
-pub spec fn shows<Row: Copy + Owned>(
+// The report has the repair's answer and marks, with each id replaced by its row.
+pub spec fn is_built_from<Row: Copy + Owned>(
   report: Report<Row>,
   repair: Repair,
   layout: Layout,
-  distinct: [Row],
+  rows_by_id: [Row],
   returned: [Row],
 ) -> Bool {
   report.nearest.size == repair.answer.size
-    and (every at, pick in repair.answer { is_at(distinct, pick.id, report.nearest[at]) })
-    and are_marks_of(report.missing, report.misplaced, repair.answer, layout, distinct)
+    and (every at, pick in repair.answer { is_at(rows_by_id, pick.id, report.nearest[at]) })
+    and are_marks_of(report.missing, report.misplaced, repair.answer, layout, rows_by_id)
     and report.surplus.map(it => it.returned_at) == repair.rejects.map(reject => reject.at)
     and every it in report.surplus { is_at(returned, it.returned_at, it.row) }
 }
@@ -21,17 +22,17 @@ spec fn are_marks_of<Row: Copy + Owned>(
   misplaced: [Misplaced<Row>],
   picks: [Pick],
   layout: Layout,
-  distinct: [Row],
+  rows_by_id: [Row],
 ) -> Bool {
   (every it in missing {
     picks.get(it.nearest_at) is some(pick)
       and pick.origin == :missing(it.is_required)
-      and is_at(distinct, pick.id, it.row)
+      and is_at(rows_by_id, pick.id, it.row)
   })
     and (every it in misplaced {
       picks.get(it.nearest_at) is some(pick)
         and pick.origin == :misplaced(it.returned_at)
-        and is_at(distinct, pick.id, it.row)
+        and is_at(rows_by_id, pick.id, it.row)
         and layout.shape.are_places_of(layout.entry(pick.id), it.places)
     })
     and misplaced.map(it => it.returned_at) == nearest.misplaced_at(picks)
@@ -42,25 +43,27 @@ spec fn are_marks_of<Row: Copy + Owned>(
     }
 }
 
-// The positions of the unmarked rows.
-pub spec fn gaps(size: Int, marks: [Size]) -> [Size] {
+// The positions below `size` that have no mark, in order.
+pub spec fn unmarked_positions(size: Int, marks: [Size]) -> [Size] {
   require size <= 1 << 48
   claim result.strictly_sorted((a, b) => a < b) and every at in result { at < size }
   claim every at: Size { result.has(at) == (at < size and not marks.has(at)) }
 
   if size <= 0 { return [] }
-  gaps(size - 1, marks) + if marks.has(size - 1) { [] } else { [Size(size - 1)] }
+  unmarked_positions(size - 1, marks) + if marks.has(size - 1) { [] } else { [Size(size - 1)] }
 }
 
 pub spec fn are_at<T: Exact>(rows: [T], positions: [Size], picked: [T]) -> Bool {
   picked.size == positions.size and every index, at in positions { is_at(rows, at, picked[index]) }
 }
 
-pub proof fn unmarked_are_at_gaps<T: Exact>(rows: [T], marks: [Size]) {
+pub proof fn unmarked_are_at_their_positions<T: Exact>(rows: [T], marks: [Size]) {
   require rows.size <= 1 << 48
-  claim are_at(rows, gaps(rows.size, marks), unmarked(rows, marks))
+  claim are_at(rows, unmarked_positions(rows.size, marks), unmarked(rows, marks))
 
-  if rows.size > 0 { unmarked_are_at_gaps(rows[..rows.size - 1], marks) }
+  if rows.size > 0 {
+    unmarked_are_at_their_positions(rows[..rows.size - 1], marks)
+  }
 }
 
 // Taking out the marked rows and putting them back loses none.
@@ -69,8 +72,8 @@ proof fn marks_split_the_rows<T: Exact>(rows: [T], marks: [Size], marked: [T]) {
   claim is_permutation(unmarked(rows, marks) + marked, rows)
   claim unmarked(rows, marks).size + marks.size == rows.size
 
-  unmarked_are_at_gaps(rows, marks)
-  all = gaps(rows.size, marks) + marks
+  unmarked_are_at_their_positions(rows, marks)
+  all = unmarked_positions(rows.size, marks) + marks
   prove every at: Size { all.count_of(at) == Int(at < rows.size) }
 
   nearest.each_position_is_a_range(all, rows.size)
@@ -105,18 +108,18 @@ pub proof fn nothing_marked<T: Exact>(rows: [T]) {
   if rows.size > 0 { nothing_marked(rows[..rows.size - 1]) }
 }
 
-pub proof fn shown_repair_marks_difference<Row: Copy + Owned>(
+pub proof fn built_report_marks_difference<Row: Copy + Owned>(
   report: Report<Row>,
   repair: Repair,
   layout: Layout,
-  distinct: [Row],
+  rows_by_id: [Row],
   returned: [Row],
   ids: [Size?],
 ) {
-  require shows(report, repair, layout, distinct, returned), repair.accounts_for(ids)
+  require is_built_from(report, repair, layout, rows_by_id, returned), repair.accounts_for(ids)
   require returned.size <= 1 << 48, ids.size == returned.size
   require every at, found in ids {
-    if found is some(id) { is_at(distinct, id, returned[at]) }
+    if found is some(id) { is_at(rows_by_id, id, returned[at]) }
   }
 
   claim report.marks_difference(returned)
@@ -133,8 +136,8 @@ pub proof fn shown_repair_marks_difference<Row: Copy + Owned>(
     count_of_positive(report.taken_out(), at)
   }
 
-  same_members_sorted(kept, gaps(returned.size, report.taken_out()), (a, b) => a < b)
-  unmarked_are_at_gaps(returned, report.taken_out())
+  same_members_sorted(kept, unmarked_positions(returned.size, report.taken_out()), (a, b) => a < b)
+  unmarked_are_at_their_positions(returned, report.taken_out())
 
   unmarked_are_kept(repair.answer, report.nearest, report.put_in(), returned)
   prove identical(unmarked(returned, report.taken_out()), unmarked(report.nearest, report.put_in()))

@@ -33,7 +33,7 @@ proof fn shown_report_is_true<Row: Copy + Owned, Value: Key + Copy + Owned>(
 ) {
   require projection.query.is_laid_out(plan), returned.size <= 1 << 48
   require matching.are_rows_for(ids, projection.values, returned), repair.is_nearest(plan, ids)
-  require reports.shows(report, repair, plan, projection.values, returned)
+  require reports.is_built_from(report, repair, plan, projection.values, returned)
   require matching.is_unbeaten(
     plan,
     projection.values,
@@ -51,7 +51,7 @@ proof fn shown_report_is_true<Row: Copy + Owned, Value: Key + Copy + Owned>(
     }
   }
 
-  reports.shown_repair_marks_difference(report, repair, plan, projection.values, returned, ids)
+  reports.built_report_marks_difference(report, repair, plan, projection.values, returned, ids)
   rows = nearest.entries_of(plan, repair.answer)
   name_an_answer(projection.query, plan.shape, rows)
   prove projection.shows(projection.query.named(rows), report.nearest)
