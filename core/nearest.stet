@@ -104,7 +104,9 @@ pub fn find(layout: Layout, returned: [Size?]) -> Repair {
   Repair { answer, rejects }
 }
 
-// The rank at each place, which is the same in every legal answer.
+// The rank at each place, which is the same in every legal answer. So any one of them will do, and
+// repairing an empty answer gives one that's already proved legal. Reading the ranks from the
+// layout's ties would need a proof of its own.
 pub fn ranks_by_place(layout: Layout) -> List<Size> {
   claim result == verdict.ranks(layout.shape.sample)
 
@@ -192,7 +194,7 @@ fn arrange(layout: Layout, kept: [Returned], added: [Pick]) -> List<Pick> {
 // The answer is legal. No more of the returned rows fit in one, and no more can stay in their
 // order.
 pub spec fn Repair.is_nearest(self, layout: Layout, returned: [Size?]) -> Bool {
-  require returned.size <= 1 << 48
+  require returned.size <= verdict.max_list_size
 
   offered = qualifying_rows(returned)
   answer = entries_of(layout, @answer)
@@ -208,7 +210,7 @@ pub spec fn Repair.is_nearest(self, layout: Layout, returned: [Size?]) -> Bool {
 }
 
 pub spec fn qualifying_rows(returned: [Size?]) -> [Returned] {
-  require returned.size <= 1 << 48
+  require returned.size <= verdict.max_list_size
   claim in_order.is_increasing(result)
   claim every row in result { returned.get(row.at) == some(some(row.id)) }
   claim every at, found in returned {

@@ -5,6 +5,7 @@ part proofs/marks, printing/listing
 
 import ./layout { Layout, Places }
 import ./nearest { Pick, Reason, Repair }
+import ./verdict
 
 // `nearest` is a legal answer with the fewest missing and surplus rows, and among those, the fewest
 // misplaced ones. If the returned rows are legal, it's the same as them and nothing is marked.

@@ -11,7 +11,7 @@ import ./verdict { Cut, Entry }
 pub spec data Shape { rows: List<Entry>, survivors: List<Entry>, sample: List<Entry> }
 
 pub spec fn Shape.is_valid(self) -> Bool {
-  @rows.size <= 1 << 48
+  @rows.size <= verdict.max_list_size
     and verdict.is_within(@survivors, @rows)
     and verdict.is_within(@sample, @survivors)
     and verdict.is_by_rank(@sample)
@@ -97,7 +97,7 @@ pub spec fn of(rows: [Entry], cut: Cut, ordering: [Entry]) -> Shape {
 }
 
 pub proof fn any_ordering_gives_the_shape(rows: [Entry], cut: Cut, ordering: [Entry]) {
-  require rows.size <= 1 << 48, verdict.is_ordering(ordering, rows)
+  require rows.size <= verdict.max_list_size, verdict.is_ordering(ordering, rows)
   claim of(rows, cut, ordering).is_valid() and of(rows, cut, ordering).describes(rows, cut)
 
   shape = of(rows, cut, ordering)

@@ -10,6 +10,11 @@ pub data Entry { id: Size, cell: Cell }
 
 pub type Count = Int where it >= 0
 
+// The most items that Stet lets a list hold. A list in a proof has no such limit, so a lemma has to
+// ask for it before it can use a position as a Size, or apply what's proved about code. Every list
+// that a caller can pass is within it.
+pub const max_list_size = 1 << 48
+
 // No list is this long, so it's the same as having no cap or no limit.
 const unlimited = Int.max_value()
 

@@ -23,7 +23,7 @@ proof fn nearest_is_obtainable<Row: Key + Copy + Owned>(
 }
 
 spec fn Query.are_ids_of(self, ids: [Size?], returned: [Row]) -> Bool {
-  returned.size <= 1 << 48
+  returned.size <= verdict.max_list_size
     and ids.size == returned.size
     and every at, row in returned { ids[at] == @ids.get(row) }
 }
@@ -97,7 +97,7 @@ proof fn only_legal_rows_are_unmarked<Row: Key + Copy + Owned>(
   report: Report<Row>,
   returned: [Row],
 ) {
-  require returned.size <= 1 << 48, query.is_unbeaten(report, returned)
+  require returned.size <= verdict.max_list_size, query.is_unbeaten(report, returned)
   require query.is_obtainable(report.nearest), report.marks_difference(returned)
   claim query.is_obtainable(returned)
     == (report.missing.size + report.surplus.size + report.misplaced.size == 0)
@@ -212,7 +212,7 @@ proof fn missing_is_rightly_called<Row: Key + Copy + Owned>(
   require query.is_laid_out(plan),
     query.are_ids_of(ids, returned),
     query.is_obtainable(answer),
-    answer.size <= 1 << 48
+    answer.size <= verdict.max_list_size
   require pick.origin == :missing(missing.is_required), query.distinct.get(pick.id) == missing.row
   require nearest.is_rightly_called(
     plan,
@@ -243,7 +243,7 @@ proof fn places_are_exact<Row: Key + Copy + Owned>(
 ) {
   require query.has_shape(common),
     query.is_obtainable(answer),
-    answer.size <= 1 << 48,
+    answer.size <= verdict.max_list_size,
     answer.has(row)
   require common.are_places_of(query.entry_of(row), places)
   claim every at: Size { places.has(at) == query.can_stand_at(row, at) }

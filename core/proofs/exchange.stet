@@ -217,7 +217,8 @@ pub spec fn Shape.completed(self, rows: [Entry]) -> [Entry] {
 pub proof fn completed_is_legal(shape: Shape, rows: [Entry], row: Entry) {
   require shape.is_valid(), shape.fits(rows)
   decreases shape.sample.size - rows.size
-  claim shape.is_legal(shape.completed(rows)) and shape.completed(rows).size <= 1 << 48
+  claim shape.is_legal(shape.completed(rows))
+    and shape.completed(rows).size <= verdict.max_list_size
   claim shape.completed(rows).count_of(row) >= rows.count_of(row)
   claim if rows.size == shape.sample.size {
     shape.completed(rows).count_of(row) == rows.count_of(row)

@@ -45,7 +45,7 @@ spec fn are_marks_of<Row: Copy + Owned>(
 
 // The positions below `size` that have no mark, in order.
 pub spec fn unmarked_positions(size: Int, marks: [Size]) -> [Size] {
-  require size <= 1 << 48
+  require size <= verdict.max_list_size
   claim result.strictly_sorted((a, b) => a < b) and every at in result { at < size }
   claim every at: Size { result.has(at) == (at < size and not marks.has(at)) }
 
@@ -58,7 +58,7 @@ pub spec fn are_at<T: Exact>(rows: [T], positions: [Size], picked: [T]) -> Bool 
 }
 
 pub proof fn unmarked_are_at_their_positions<T: Exact>(rows: [T], marks: [Size]) {
-  require rows.size <= 1 << 48
+  require rows.size <= verdict.max_list_size
   claim are_at(rows, unmarked_positions(rows.size, marks), unmarked(rows, marks))
 
   if rows.size > 0 {
@@ -68,7 +68,7 @@ pub proof fn unmarked_are_at_their_positions<T: Exact>(rows: [T], marks: [Size])
 
 // Taking out the marked rows and putting them back loses none.
 proof fn marks_split_the_rows<T: Exact>(rows: [T], marks: [Size], marked: [T]) {
-  require rows.size <= 1 << 48, has_no_repeats(marks), are_at(rows, marks, marked)
+  require rows.size <= verdict.max_list_size, has_no_repeats(marks), are_at(rows, marks, marked)
   claim is_permutation(unmarked(rows, marks) + marked, rows)
   claim unmarked(rows, marks).size + marks.size == rows.size
 
@@ -88,7 +88,7 @@ pub spec fn Report.shared(self, returned: [Row]) -> [Row] {
 }
 
 pub proof fn both_sides_add_up<Row: Copy + Owned>(report: Report<Row>, returned: [Row]) {
-  require returned.size <= 1 << 48, report.marks_difference(returned)
+  require returned.size <= verdict.max_list_size, report.marks_difference(returned)
 
   spec shared = report.shared(returned)
 
@@ -117,7 +117,7 @@ pub proof fn built_report_marks_difference<Row: Copy + Owned>(
   ids: [Size?],
 ) {
   require is_built_from(report, repair, layout, rows_by_id, returned), repair.accounts_for(ids)
-  require returned.size <= 1 << 48, ids.size == returned.size
+  require returned.size <= verdict.max_list_size, ids.size == returned.size
   require every at, found in ids {
     if found is some(id) { is_at(rows_by_id, id, returned[at]) }
   }
@@ -144,7 +144,7 @@ pub proof fn built_report_marks_difference<Row: Copy + Owned>(
 }
 
 proof fn unmarked_are_kept<T: Exact>(picks: [Pick], rows: [T], marks: [Size], returned: [T]) {
-  require rows.size == picks.size, picks.size <= 1 << 48
+  require rows.size == picks.size, picks.size <= verdict.max_list_size
   require every at, pick in picks {
     if pick.origin is :kept(from) {
       not marks.has(at) and is_at(returned, from, rows[at])

@@ -9,7 +9,7 @@ spec fn shuts_out<Label: Key + Copy + Owned>(
   scarce: Set<Label>,
   rows: [Entry],
 ) -> Bool {
-  require labels.size <= 1 << 48
+  require labels.size <= verdict.max_list_size
 
   every id, label in labels {
     not (scarce.has(label) and layout.shape.admits(rows, layout.entry(id)))
@@ -28,7 +28,7 @@ proof fn cut_is_unbeaten<Label: Key + Copy + Owned>(
   scarce: Set<Label>,
   full: [Entry],
 ) {
-  require labels.size <= 1 << 48, shuts_out(layout, labels, scarce, full)
+  require labels.size <= verdict.max_list_size, shuts_out(layout, labels, scarce, full)
 
   spec limit = full.size + wanted.count(label => not scarce.has(label))
 
@@ -77,7 +77,7 @@ proof fn no_more_scarce_rows_fit<Label: Key + Copy + Owned>(
   rows: [Entry],
   held: [Label],
 ) {
-  require labels.size <= 1 << 48, shuts_out(layout, labels, scarce, full)
+  require labels.size <= verdict.max_list_size, shuts_out(layout, labels, scarce, full)
   require layout.shape.fits(rows), are_labeled(rows, labels, held)
   claim held.count(label => scarce.has(label)) <= full.size
 

@@ -15,7 +15,7 @@ proof fn number_an_answer<Row: Key + Copy + Owned>(
   common: Shape,
   answer: [Row],
 ) {
-  require query.has_shape(common), answer.size <= 1 << 48
+  require query.has_shape(common), answer.size <= verdict.max_list_size
   claim query.is_obtainable(answer)
     == (query.all_qualify(answer) and common.is_legal(query.numbered(answer)))
 
@@ -27,7 +27,7 @@ proof fn name_an_answer<Row: Key + Copy + Owned>(
   common: Shape,
   answer: [Entry],
 ) {
-  require query.has_shape(common), common.is_legal(answer), answer.size <= 1 << 48
+  require query.has_shape(common), common.is_legal(answer), answer.size <= verdict.max_list_size
   claim every entry in answer { entry.id < query.distinct.size }
   claim query.numbered(query.named(answer)) == answer and query.all_qualify(query.named(answer))
   claim query.is_obtainable(query.named(answer))

@@ -41,7 +41,7 @@ proof fn all_were_tried(
   tried: [Returned],
   matched: [Entry],
 ) {
-  require returned.size <= 1 << 48, has_tried(tried, returned, is_kept, returned.size)
+  require returned.size <= verdict.max_list_size, has_tried(tried, returned, is_kept, returned.size)
   require layout.shape.is_maximal(matched, rows_of(layout, tried))
 
   spec offered = qualifying_rows(returned)
@@ -219,7 +219,8 @@ proof fn arranged_accounts_for(
   require in_order.is_increasing(kept),
     marks_positions(is_kept, kept),
     is_kept.size == returned.size
-  require returned.size <= 1 << 48, is_sorted_out(moved, repair.rejects, is_kept, returned.size)
+  require returned.size <= verdict.max_list_size,
+    is_sorted_out(moved, repair.rejects, is_kept, returned.size)
   require every row in kept { returned.get(row.at) == some(some(row.id)) }
   require every pick in moved {
     pick.origin is :misplaced(at) and returned.get(at) == some(some(pick.id))
@@ -274,14 +275,14 @@ pub proof fn rising_has_each_once(positions: [Size], at: Size) {
 
 // The positions below `size`, in order.
 pub spec fn positions_below(size: Int) -> [Size] {
-  require size <= 1 << 48
+  require size <= verdict.max_list_size
   claim result.size == max(size, 0) and every index, at in result { at == index }
 
   if size <= 0 { [] } else { positions_below(size - 1) + [Size(size - 1)] }
 }
 
 pub proof fn each_position_is_a_range(positions: [Size], size: Int) {
-  require 0 <= size <= 1 << 48, is_each_position(positions, size)
+  require 0 <= size <= verdict.max_list_size, is_each_position(positions, size)
   claim is_permutation(positions, positions_below(size)) and positions.size == size
 
   prove every at in positions + positions_below(size) {

@@ -31,7 +31,7 @@ proof fn shown_report_is_true<Row: Copy + Owned, Value: Key + Copy + Owned>(
   returned: [Value],
   ids: [Size?],
 ) {
-  require projection.query.is_laid_out(plan), returned.size <= 1 << 48
+  require projection.query.is_laid_out(plan), returned.size <= verdict.max_list_size
   require matching.are_rows_for(ids, projection.values, returned), repair.is_nearest(plan, ids)
   require reports.is_built_from(report, repair, plan, projection.values, returned)
   require matching.is_unbeaten(

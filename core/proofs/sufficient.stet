@@ -8,7 +8,7 @@
 part of verdict
 
 pub proof fn agreeing_is_obtainable(rows: [Entry], cut: Cut, answer: [Entry], sample: [Entry]) {
-  require rows.size <= 1 << 48
+  require rows.size <= max_list_size
   require is_ordering(sample, rows), agrees(rows, cut, answer, capped(sample, cut.cap))
   claim is_obtainable(rows, cut, answer)
 
