@@ -1,7 +1,8 @@
 // Shortening never makes two different rows of a listing look alike.
 import random
 import ties { Projection, Query }
-import ./quoting { on_screen, printed }
+import ./helpers { printed }
+import ./shortening_model { on_screen }
 
 // This prints as its text, with no quotes, and doesn't show its id.
 data Label { text: Text, id: Int }

@@ -1,25 +1,20 @@
 // How a report that's printed by itself shortens its long rows.
 import random
 import ties { Projection, Query }
-import ./quoting { on_screen, printed }
-import ./shortening_model { shortened, shortened_text }
+import ./helpers { alphabetical, listed, printed }
+import ./shortening_model { on_screen, shortened, shortened_text }
 
 const required = "missing: every legal answer has it"
 
-fn sorted(rows: [Text]) -> Query<Text> { Query.of(rows).order_by(row => row) }
-
-// The lines after the counts.
-fn listed(report: Str) -> List<Text> { report.lines()[1..].map(line => copy line) }
-
 test "a row of 60 columns prints whole, and one of 61 is shortened" {
   (a, b) = ("a".repeat(58), "b".repeat(59))
-  expect listed("{sorted([a, b]).check([a])}")
+  expect listed("{alphabetical([a, b]).check([a])}")
     == ["   0  \"{a}\"", "+  1  \"{"b".repeat(56)}...  {required}"]
 }
 
 test "long rows are shortened in print, but not in the fields or by describe" {
   (b, d) = ("b".repeat(2000), "d".repeat(300))
-  report = sorted(["a", b, "c"]).check(["a", "c", d])
+  report = alphabetical(["a", b, "c"]).check(["a", "c", d])
   expect "{report}" == """
     illegal: 1 missing, 1 surplus, 0 misplaced. The nearest legal answer:
        0  "a"
@@ -38,7 +33,7 @@ test "long rows are shortened in print, but not in the fields or by describe" {
 
 test "describe can show a long row whole, with or without its quotes" {
   long = "a".repeat(200)
-  report = sorted(["{long}\n"]).check([])
+  report = alphabetical(["{long}\n"]).check([])
   expect listed(report.describe(row => "{row}")) == ["+  0  {long}\u{fffd}  {required}"]
   expect listed(report.describe(row => "{[row]}")) == ["+  0  [\"{long}\\n\"]  {required}"]
 }
@@ -86,7 +81,9 @@ test "shown values are shortened, whether they're marked, unmarked or surplus" {
 
 test "text rows print whole if shortening would hide the whitespace that they differ in" {
   long = "a".repeat(200)
-  expect listed("{sorted([long, " {long}", "{long}b"]).check([" {long}", "{long} ", "{long}b"])}")
+  expect listed(
+    "{alphabetical([long, " {long}", "{long}b"]).check([" {long}", "{long} ", "{long}b"])}"
+  )
     == [
       "   0  \" {"a".repeat(55)}...",
       "+  1  \"{long}\"  {required}",
@@ -113,11 +110,11 @@ fn url(n: Int) -> Text {
 }
 
 test "URLs under one long path print whole, marked or not, but copies of one don't" {
-  expect listed("{sorted([url(1), url(2)]).check([url(2), url(1)])}")
+  expect listed("{alphabetical([url(1), url(2)]).check([url(2), url(1)])}")
     == ["~  0  \"{url(1)}\"  misplaced: returned out of order at 1", "   1  \"{url(2)}\""]
 
   short = "\"{url(1)[..56]}..."
-  expect listed("{sorted([url(1)]).check([url(1), url(1)])}") == [
+  expect listed("{alphabetical([url(1)]).check([url(1), url(1)])}") == [
     "   0  {short}",
     "-     {short}  surplus: returned at 1, but it was returned more times than it qualifies",
   ]

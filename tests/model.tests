@@ -1,7 +1,8 @@
 // A slow model, written from the spec's words: try every ordering of the ties, and collect the
-// answers. It shares no code with the package.
+// answers. It also says how far rows are from an answer, and why one is surplus. It shares no code
+// with the package.
 import random
-import ties { Direction, Nulls, Query }
+import ties { Direction, Nulls, Query, Reason }
 
 // `label` tells apart rows that are otherwise the same.
 pub data Row { score: Int, team: Int, label: Int, age: Int? = none }
@@ -131,6 +132,53 @@ fn World.orderings(self, rows: [Row]) -> List<List<Row>> {
 
   orderings
 }
+
+// The number of missing and surplus rows, and then of misplaced ones.
+pub fn distance<T: Key + Plain>(returned: [T], answer: [T]) -> (Int, Int) {
+  shared = Set.of(answer).keys().sum(row => min(copies(answer, row), copies(returned, row)))
+  (answer.size + returned.size - 2 * shared, shared - longest_common_subsequence(returned, answer))
+}
+
+fn longest_common_subsequence<T: Equal>(left: [T], right: [T]) -> Int {
+  var above = List.filled(right.size + 1, 0)
+  for row in left {
+    var line: List<Int> = [0]
+    for at, other in right {
+      line.push(if row == other { above[at] + 1 } else { max(line[at], above[at + 1]) })
+    }
+
+    above = line
+  }
+
+  above[right.size]
+}
+
+// The first reason that's true of a surplus row.
+pub fn World.reason_for(self, returned: [Row], nearest: [Row], row: Row) -> Reason? {
+  better = @surviving(other => @is_before(other, row))
+  no_worse = @surviving(other => not @is_before(row, other))
+  group = @group_of(row)
+  copy Reason.all.first_where(reason => match reason {
+    :not_qualifying => not @rows.has(row)
+    :extra_copy =>
+      copies(nearest, row) == copies(@rows, row) and copies(@rows, row) < copies(returned, row)
+    :over_cap => @cap is some(cap)
+      and @rows.count(other => @group_of(other) == group and @is_before(other, row))
+          + nearest.count(other => @group_of(other) == group and @is_tied(other, row))
+        >= cap
+    :before_offset => no_worse <= @offset
+    :past_limit => @limit is some(limit) and (limit == 0 or better >= @offset + limit)
+    :tie_is_full => nearest.any(other => @is_tied(other, row))
+  })
+}
+
+// How many of the rows that pass a test survive the cap, if they all go first.
+fn World.surviving(self, passes: fn(Row) -> Bool) -> Int {
+  groups = @rows.filter(passes).group_by(row => @group_of(row))
+  groups.values().sum(group => min(group.size, @cap else group.size))
+}
+
+pub fn copies<T: Equal>(rows: [T], row: T) -> Int { rows.count(other => other == row) }
 
 // Every list of up to `max_size` of these rows, repeats included.
 pub fn all_lists<T: Copy + Owned>(choices: [T], max_size: Size) -> List<List<T>> {

@@ -1,10 +1,8 @@
 import random
-import ties { Misplaced, Missing, Places, Query, Reason, Report, Surplus }
+import ties { Misplaced, Missing, Places, Query, Report, Surplus }
 import ./counting_model { Limits }
-import ./model { Row, World }
-
-// Numbers tie if they have the same tens digit.
-fn by_tens(rows: [Int]) -> Query<Int> { Query.of(rows).order_by(n => n / 10) }
+import ./helpers { by_tens, check_marks, reported_distance }
+import ./model { Row, World, copies, distance }
 
 test "a better row that a tie crowded out is missing, and the tie's last row is surplus" {
   report = by_tens([10, 20, 21, 22]).limit(3).check([22, 21, 20])
@@ -76,7 +74,7 @@ test "no legal answer is nearer, in larger worlds" (seed: u32) {
       check_report(world, legal, returned, report)
       expect world.query().check(returned) == report
       if not report.is_legal { expect query.verify(returned) fails report }
-      expect Limits(world).least_distance(returned) == count_marks(report)
+      expect Limits(world).least_distance(returned) == reported_distance(report)
     }
   }
 }
@@ -100,17 +98,19 @@ test "no legal answer is nearer, among hundreds of rows" (seed: u32) {
   split = rng.below(ordering.size)
   for returned in [legal, damaged, shuffled, ordering[split..] + ordering[..split]] {
     report = query.check(returned)
-    expect count_marks(report) == limits.least_distance(returned)
+    expect reported_distance(report) == limits.least_distance(returned)
     expect limits.least_distance(report.nearest) == (0, 0)
-    check_marks(world, returned, report)
+    check_marks(returned, report)
+    check_reasons(world, returned, report)
   }
 }
 
 fn check_report(world: World, legal: [List<Row>], returned: [Row], report: Report<Row>) {
   expect report.is_legal == legal.has(copy returned)
   expect legal.has(report.nearest)
-  expect legal.map(answer => distance(returned, answer)).min() == count_marks(report)
-  check_marks(world, returned, report)
+  expect legal.map(answer => distance(returned, answer)).min() == reported_distance(report)
+  check_marks(returned, report)
+  check_reasons(world, returned, report)
 
   for it in report.misplaced {
     for at in 0..=world.rows.size {
@@ -133,75 +133,8 @@ fn check_report(world: World, legal: [List<Row>], returned: [Row], report: Repor
   }
 }
 
-fn count_marks(report: Report<Row>) -> (Int, Int) {
-  (report.missing.size + report.surplus.size, report.misplaced.size)
-}
-
-fn check_marks(world: World, returned: [Row], report: Report<Row>) {
-  expect report.is_legal == (count_marks(report) == (0, 0))
-
-  // The marks are on the rows that they name, and what's left is the same on both sides.
-  expect report.missing.all(it => report.nearest[it.nearest_at] == it.row)
-  expect report.surplus.all(it => returned[it.returned_at] == it.row)
-  expect report.misplaced.all(it => report.nearest[it.nearest_at] == it.row)
-  expect report.misplaced.all(it => returned[it.returned_at] == it.row)
-  taken_out = report.surplus.map(it => it.returned_at) + report.misplaced.map(it => it.returned_at)
-  put_in = report.missing.map(it => it.nearest_at) + report.misplaced.map(it => it.nearest_at)
-  expect without(returned, taken_out) == without(report.nearest, put_in)
-
+fn check_reasons(world: World, returned: [Row], report: Report<Row>) {
   for it in report.surplus {
-    expect reason_for(world, returned, report.nearest, it.row) == it.reason
+    expect world.reason_for(returned, report.nearest, it.row) == it.reason
   }
-}
-
-// The number of missing and surplus rows, and then of misplaced ones.
-pub fn distance<T: Key + Plain>(returned: [T], answer: [T]) -> (Int, Int) {
-  shared = Set.of(answer).keys().sum(row => min(copies(answer, row), copies(returned, row)))
-  (answer.size + returned.size - 2 * shared, shared - longest_common_subsequence(returned, answer))
-}
-
-fn longest_common_subsequence<T: Equal>(left: [T], right: [T]) -> Int {
-  var above = List.filled(right.size + 1, 0)
-  for row in left {
-    var line: List<Int> = [0]
-    for at, other in right {
-      line.push(if row == other { above[at] + 1 } else { max(line[at], above[at + 1]) })
-    }
-
-    above = line
-  }
-
-  above[right.size]
-}
-
-// The first reason that's true of a surplus row.
-pub fn reason_for(world: World, returned: [Row], nearest: [Row], row: Row) -> Reason? {
-  better = surviving(world, other => world.is_before(other, row))
-  no_worse = surviving(world, other => not world.is_before(row, other))
-  group = world.group_of(row)
-  copy Reason.all.first_where(reason => match reason {
-    :not_qualifying => not world.rows.has(row)
-    :extra_copy => copies(nearest, row) == copies(world.rows, row)
-      and copies(world.rows, row) < copies(returned, row)
-    :over_cap => world.cap is some(cap)
-      and world.rows.count(other => world.group_of(other) == group and world.is_before(other, row))
-          + nearest.count(other => world.group_of(other) == group and world.is_tied(other, row))
-        >= cap
-    :before_offset => no_worse <= world.offset
-    :past_limit => world.limit is some(limit) and (limit == 0 or better >= world.offset + limit)
-    :tie_is_full => nearest.any(other => world.is_tied(other, row))
-  })
-}
-
-// How many of the rows that pass a test survive the cap, if they all go first.
-fn surviving(world: World, passes: fn(Row) -> Bool) -> Int {
-  groups = world.rows.filter(passes).group_by(row => world.group_of(row))
-  groups.values().sum(group => min(group.size, world.cap else group.size))
-}
-
-pub fn copies<T: Equal>(rows: [T], row: T) -> Int { rows.count(other => other == row) }
-
-pub fn without<T: Plain>(rows: [T], positions: [Size]) -> List<T> {
-  expect Set.of(positions).size == positions.size
-  List.filled_by(rows.size, at => at).filter(at => not positions.has(at)).map(at => rows[at])
 }

@@ -1,12 +1,10 @@
 // How a row prints in a report.
 import ties { Query }
-import unicode
-import ./shortening_model { shortened, shortened_text }
-
-fn sorted(rows: [Text]) -> Query<Text> { Query.of(rows).order_by(row => row) }
+import ./helpers { alphabetical, printed }
+import ./shortening_model { on_screen, shortened, shortened_text }
 
 test "a report quotes its text rows, so padding shows" {
-  expect "{sorted(["a", "b"]).check(["a ", "b"])}" == """
+  expect "{alphabetical(["a", "b"]).check(["a ", "b"])}" == """
     illegal: 1 missing, 1 surplus, 0 misplaced. The nearest legal answer:
     +  0  "a"   missing: every legal answer has it
        1  "b"
@@ -15,7 +13,7 @@ test "a report quotes its text rows, so padding shows" {
 }
 
 test "describe adds no quotes" {
-  expect sorted(["a", "b"]).check(["a ", "b"]).describe(row => row) == """
+  expect alphabetical(["a", "b"]).check(["a ", "b"]).describe(row => row) == """
     illegal: 1 missing, 1 surplus, 0 misplaced. The nearest legal answer:
     +  0  a   missing: every legal answer has it
        1  b
@@ -24,7 +22,7 @@ test "describe adds no quotes" {
 }
 
 test "a tab and a line break print as their escapes" {
-  expect "{sorted(["a\tb"]).check(["a\nb"])}" == """
+  expect "{alphabetical(["a\tb"]).check(["a\nb"])}" == """
     illegal: 1 missing, 1 surplus, 0 misplaced. The nearest legal answer:
     +  0  "a\\x09b"  missing: every legal answer has it
     -     "a\\nb"    surplus: returned at 0, but it isn't a qualifying row
@@ -32,18 +30,12 @@ test "a tab and a line break print as their escapes" {
 }
 
 test "an empty row shows, and a row of dots doesn't look like rows left out" {
-  expect "{sorted(["", "...", "b"]).check(["...", "b"])}" == """
+  expect "{alphabetical(["", "...", "b"]).check(["...", "b"])}" == """
     illegal: 1 missing, 0 surplus, 0 misplaced. The nearest legal answer:
     +  0  ""     missing: every legal answer has it
        1  "..."
        2  "b"
     """
-}
-
-// What a report shows for a row, when that's all that it lists.
-pub fn printed<Row: Key + Copy + Owned + Shown>(row: Row) -> Text {
-  report = "{Query<Row>.of([row]).check([])}"
-  report.lines()[1].trim_prefix("+  0  ").trim_suffix("  missing: every legal answer has it")
 }
 
 test "the spaces and line breaks that a list leaves alone are told apart too" {
@@ -67,15 +59,6 @@ test "text rows that differ in their spaces, tabs or line breaks never look alik
   for row in pieces.flat_map(first => pieces.map(second => "{first}{second}")) {
     expect seen.get_or_insert(on_screen(printed(row)), row) == row
   }
-}
-
-// A reader can't tell one kind of blank from another, or see any at the end of a row.
-pub fn on_screen(text: Str) -> Text {
-  cells = text.char_list().map(c => {
-    if c.is_space() { " ".repeat(unicode.char_width(c)) } else { "{c}" }
-  })
-
-  cells.join("").trim_end()
 }
 
 test "text with only ASCII's blanks prints as it does inside a list" (text: Text) {

@@ -29,3 +29,12 @@ fn longest_that_fits(whole: Str, candidates: [Text]) -> Text {
 
   "{kept.last() else ""}..."
 }
+
+// A reader can't tell one kind of blank from another, or see any at the end of a row.
+pub fn on_screen(text: Str) -> Text {
+  cells = text.char_list().map(c => {
+    if c.is_space() { " ".repeat(unicode.char_width(c)) } else { "{c}" }
+  })
+
+  cells.join("").trim_end()
+}

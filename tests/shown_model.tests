@@ -1,8 +1,8 @@
 // The slow model for queries that return only some columns: take each legal answer in whole rows,
 // and see what it shows. It also has the rows of the examples.
 import random
-import ties { Projection }
-import ./model { Row, World }
+import ties { Projection, Reason }
+import ./model { Row, World, copies }
 
 // What each row shows. A whole row's look-alikes are just its duplicates.
 pub type View = label | team | score | parity | nothing | whole
@@ -49,6 +49,26 @@ pub fn Scene.query(self) -> Projection<Row, Int> {
   }
 
   query.offset(@world.offset)
+}
+
+// Whether some look-alikes differ in rank, or in a group that's capped.
+pub fn Scene.look_alikes_differ(self) -> Bool {
+  @world.rows.any(a => @world.rows.any(b => {
+    @view.show(a) == @view.show(b)
+      and (not @world.is_tied(a, b)
+        or (@world.cap is not none and @world.group_of(a) != @world.group_of(b)))
+  }))
+}
+
+// Why a value is surplus, if the nearest answer has these rows.
+pub fn Scene.reason_for(self, answer: [Row], value: Int) -> Reason? {
+  look_alikes = @world.rows.filter(row => @view.show(row) == value)
+  left_out = look_alikes.filter(row => copies(answer, row) < copies(look_alikes, row))
+  if look_alikes.is_empty() { return :not_qualifying }
+  if left_out.is_empty() { return :extra_copy }
+
+  reasons = left_out.filter_map(row => @world.reason_for([], answer, row))
+  copy Reason.all.first_where(reason => reasons.has(reason))
 }
 
 // A legal answer, with up to five slips in it.

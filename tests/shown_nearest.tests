@@ -1,8 +1,8 @@
 import random
-import ties { PlaceSet, Reason, Report }
+import ties { PlaceSet, Report }
 import ./counting_model { Limits }
-import ./model { Row, World }
-import ./nearest { copies, distance, without }
+import ./helpers { check_marks, reported_distance, without }
+import ./model { Row, World, distance }
 import ./shown_model { Scene, View }
 
 test "every report on shown values is true, in any small world" {
@@ -33,9 +33,9 @@ test "a legal answer with one value dropped or added gets one mark" (seed: u32) 
 
     var added = copy legal
     added.insert(rng.below(legal.size + 1), values[rng.below(values.size)])
-    expect count_marks(query.check(added)) == (1, 0)
+    expect reported_distance(query.check(added)) == (1, 0)
     if legal.is_empty() { continue }
-    expect count_marks(query.check(without(legal, [rng.below(legal.size)]))) == (1, 0)
+    expect reported_distance(query.check(without(legal, [rng.below(legal.size)]))) == (1, 0)
   }
 }
 
@@ -48,7 +48,7 @@ test "in a few crowded ties, any value that's added at any place gets one mark" 
     for value in scene.values() {
       var added = copy legal
       added.insert(at, value)
-      expect count_marks(query.check(added)) == (1, 0)
+      expect reported_distance(query.check(added)) == (1, 0)
     }
   }
 }
@@ -64,7 +64,7 @@ test "where nothing ties, an offset that's out by one gets two marks at most" (s
 
     for at, page in pages {
       returned = page.shown(pages[1 - at].some_rows(edit rng))
-      (unmatched, misplaced) = count_marks(page.query().check(returned))
+      (unmatched, misplaced) = reported_distance(page.query().check(returned))
       expect unmatched + misplaced <= 2
     }
   }
@@ -78,7 +78,7 @@ test "among hundreds of rows, look-alikes of one rank and group count as duplica
   var shuffled = copy world.rows
   rng.shuffle(edit shuffled)
   for returned in [shuffled, world.damage(scene.some_rows(edit rng), edit rng)] {
-    expect count_marks(scene.query().check(scene.shown(returned)))
+    expect reported_distance(scene.query().check(scene.shown(returned)))
       == Limits(world).least_distance(returned)
   }
 }
@@ -88,11 +88,10 @@ fn check_reports(scene: Scene, candidates: [List<Int>]) {
   for returned in candidates {
     report = query.check(returned)
     expect report.is_legal == legal.has(returned) and legal.has(report.nearest)
-    expect report.is_legal == (count_marks(report) == (0, 0))
 
     least = legal.map(answer => distance(returned, answer)).min() else panic("some answer is legal")
-    expect count_marks(report).0 == least.0
-    expect count_marks(report) == least or look_alikes_differ(scene)
+    expect reported_distance(report).0 == least.0
+    expect reported_distance(report) == least or scene.look_alikes_differ()
 
     // If only dropping values, or only adding them, gives a legal answer, none is misplaced.
     if least == ((returned.size - report.nearest.size).abs(), 0) {
@@ -101,36 +100,6 @@ fn check_reports(scene: Scene, candidates: [List<Int>]) {
 
     check_marks(returned, report)
     check_notes(scene, legal, report)
-  }
-}
-
-fn look_alikes_differ(scene: Scene) -> Bool {
-  world = scene.world
-  world.rows.any(a => world.rows.any(b => {
-    scene.view.show(a) == scene.view.show(b)
-      and (not world.is_tied(a, b)
-        or (world.cap is not none and world.group_of(a) != world.group_of(b)))
-  }))
-}
-
-fn count_marks(report: Report<Int, PlaceSet>) -> (Int, Int) {
-  (report.missing.size + report.surplus.size, report.misplaced.size)
-}
-
-// The marks are on the values that they name, and what's left is the same on both sides.
-fn check_marks(returned: [Int], report: Report<Int, PlaceSet>) {
-  expect report.missing.all(it => report.nearest[it.nearest_at] == it.row)
-  expect report.surplus.all(it => returned[it.returned_at] == it.row)
-  expect report.misplaced.all(it => report.nearest[it.nearest_at] == it.row)
-  expect report.misplaced.all(it => returned[it.returned_at] == it.row)
-  taken_out = report.surplus.map(it => it.returned_at) + report.misplaced.map(it => it.returned_at)
-  put_in = report.missing.map(it => it.nearest_at) + report.misplaced.map(it => it.nearest_at)
-  expect without(returned, taken_out) == without(report.nearest, put_in)
-
-  // A misplaced value really is out of order: it has moved past some unmarked one.
-  for it in report.misplaced {
-    expect it.returned_at - taken_out.count(at => at < it.returned_at)
-      != it.nearest_at - put_in.count(at => at < it.nearest_at)
   }
 }
 
@@ -156,16 +125,6 @@ fn check_notes(scene: Scene, legal: [List<Int>], report: Report<Int, PlaceSet>) 
   // One choice of rows for the nearest answer has to explain every surplus value.
   expect report.surplus.is_empty() or scene.world.legal_answers().any(rows => {
     scene.shown(rows) == report.nearest
-      and report.surplus.all(it => reason_for(scene, rows, it.row) == it.reason)
+      and report.surplus.all(it => scene.reason_for(rows, it.row) == it.reason)
   })
-}
-
-fn reason_for(scene: Scene, answer: [Row], value: Int) -> Reason? {
-  look_alikes = scene.world.rows.filter(row => scene.view.show(row) == value)
-  left_out = look_alikes.filter(row => copies(answer, row) < copies(look_alikes, row))
-  if look_alikes.is_empty() { return :not_qualifying }
-  if left_out.is_empty() { return :extra_copy }
-
-  reasons = left_out.filter_map(row => nearest.reason_for(scene.world, [], answer, row))
-  copy Reason.all.first_where(reason => reasons.has(reason))
 }

@@ -1,14 +1,9 @@
 // Shown values that came back in order, but far from their places.
 import random
-import ties { PlaceSet, Projection, Report }
+import ties { Projection }
+import ./helpers { count_marks, numbers_below }
 import ./model { Row, World }
 import ./shown_model { Scene }
-
-fn up_to(size: Size) -> List<Int> { List.filled_by(size, n => n) }
-
-fn marks<Value>(report: Report<Value, PlaceSet>) -> (Int, Int, Int) {
-  (report.missing.size, report.surplus.size, report.misplaced.size)
-}
 
 fn status(n: Int, closed: Int) -> Text {
   if n < closed { "closed" } else { "open" }
@@ -17,24 +12,24 @@ fn status(n: Int, closed: Int) -> Text {
 test "an ignored offset only gives surplus values" {
   set_time_limit(120s)
   (size, closed) = each((1000, 400), (100_000, 5))
-  rows = up_to(size)
+  rows = numbers_below(size)
   query = Projection.of(rows, n => status(n, closed)).order_by(n => n).offset(closed)
   report = query.check(rows.map(n => status(n, closed)))
-  expect marks(report) == (0, closed, 0)
+  expect count_marks(report) == (0, closed, 0)
   expect report.surplus.all(it => it.row == "closed" and it.reason == :before_offset)
 }
 
 test "dropped values are only missing" {
-  rows = up_to(10_000)
+  rows = numbers_below(10_000)
   report = Projection.of(rows, n => n / 1000).order_by(n => n).check(rows[100..].map(n => n / 1000))
-  expect marks(report) == (100, 0, 0)
+  expect count_marks(report) == (100, 0, 0)
   expect report.missing.all(it => it.row == 0 and it.is_required)
 }
 
 test "an ignored cap only gives surplus values" {
-  rows = up_to(10_000)
+  rows = numbers_below(10_000)
   query = Projection.of(rows, n => n / 1000).order_by(n => n / 2).cap_per_group(1, n => n / 2)
-  expect marks(query.check(rows.map(n => n / 1000))) == (0, 5000, 0)
+  expect count_marks(query.check(rows.map(n => n / 1000))) == (0, 5000, 0)
 }
 
 test "whatever values are dropped from a legal answer, they're only missing" (seed: u32) {
@@ -43,8 +38,8 @@ test "whatever values are dropped from a legal answer, they're only missing" (se
   for scene in scenes(edit rng) {
     legal = scene.shown(scene.some_rows(edit rng))
     slips = slips_in(legal.size, edit rng)
-    returned = up_to(legal.size).filter(at => not slips.has(at)).map(at => legal[at])
-    expect marks(scene.query().check(returned)) == (slips.size, 0, 0)
+    returned = numbers_below(legal.size).filter(at => not slips.has(at)).map(at => legal[at])
+    expect count_marks(scene.query().check(returned)) == (slips.size, 0, 0)
   }
 }
 
@@ -56,14 +51,14 @@ test "whatever values are added to a legal answer, they're only surplus" (seed: 
     slips = slips_in(legal.size + 1, edit rng)
     var returned = copy legal
     for at in slips { returned.insert(at, values[rng.below(values.size)]) }
-    expect marks(scene.query().check(returned)) == (0, slips.size, 0)
+    expect count_marks(scene.query().check(returned)) == (0, slips.size, 0)
   }
 }
 
 // Some positions below `size`, in order. They're a stretch, or are scattered through one.
 fn slips_in(size: Size, edit rng: random.Rng) -> Set<Int> {
   (a, b, gap) = (rng.below(size + 1), rng.below(size + 1), 1 + rng.below(3))
-  Set.of(up_to(size)[min(a, b)..max(a, b)].filter(_ => rng.below(gap) == 0))
+  Set.of(numbers_below(size)[min(a, b)..max(a, b)].filter(_ => rng.below(gap) == 0))
 }
 
 // A long scene, and short ones in which a value often has to give up its row for another.
@@ -100,10 +95,10 @@ fn is_odd_square(n: Int) -> Bool { n * n % 1009 % 2 == 1 }
 test "a long page with the wrong offset gets few marks" {
   set_time_limit(120s)
   (offset, limit, returned_from, most) = each((0, 50_000, 10, 20), (100, 5000, 0, 200))
-  rows = up_to(100_000)
+  rows = numbers_below(100_000)
   query = Projection.of(rows, is_odd_square).order_by(n => n).offset(offset).limit(limit)
   returned = rows[returned_from..returned_from + limit].map(is_odd_square)
-  (missing, surplus, misplaced) = marks(query.check(returned))
+  (missing, surplus, misplaced) = count_marks(query.check(returned))
   expect (missing, surplus) == (2, 2)
   expect missing + surplus + misplaced <= most
 }
@@ -129,7 +124,7 @@ test "where nothing ties, an offset that's out by n gets 2n marks at most" (seed
     for (offset, used) in [(first, first + slip), (first + slip, first)] {
       query = Scene { world: World { rows, cap: 2, offset, limit }, view: :label }.query()
       returned = capped[min(used, capped.size)..].first_items(limit)
-      (missing, surplus, misplaced) = marks(query.check(returned))
+      (missing, surplus, misplaced) = count_marks(query.check(returned))
       expect missing + surplus + misplaced <= 2 * slip
     }
   }

@@ -1,9 +1,6 @@
 import ties { Missing, PlaceSet, Projection, Report, Surplus }
+import ./helpers { count_marks }
 import ./shown_model { names }
-
-fn marks(report: Report<Text, PlaceSet>) -> (Int, Int, Int) {
-  (report.missing.size, report.surplus.size, report.misplaced.size)
-}
 
 test "a missing value is required if its tie needs it, though a look-alike was returned" {
   expect "{names("a9 b8 a7 c7 d1").limit(3).check(["b", "a"])}" == """
@@ -16,13 +13,13 @@ test "a missing value is required if its tie needs it, though a look-alike was r
 
 test "a value was returned too often if the nearest answer has all its copies" {
   report = names("a9 b8 a7 c7 d1").limit(3).check(["a", "b", "a", "a"])
-  expect marks(report) == (0, 1, 0)
+  expect count_marks(report) == (0, 1, 0)
   expect report.surplus.map(it => (it.row, it.reason)) == [("a", :extra_copy)]
 }
 
 test "a value past the limit leaves a place that either of two tied rows could fill" {
   report = names("a9 b8 a7 c7 d1").limit(3).check(["a", "b", "d"])
-  expect marks(report) == (1, 1, 0)
+  expect count_marks(report) == (1, 1, 0)
   expect report.missing[0] is Missing { row: _, nearest_at: 2, is_required: false }
   expect report.surplus == [Surplus<Text> { row: "d", returned_at: 2, reason: :past_limit }]
 }
@@ -39,18 +36,18 @@ test "only as many copies are required as a tie still needs" {
 
 test "a value is misplaced, and not surplus, if a look-alike makes room for it" {
   report = names("a9 b9 a5 c5").offset(1).limit(2).check(["a", "b"])
-  expect report.nearest == ["b", "a"] and marks(report) == (0, 0, 1)
+  expect report.nearest == ["b", "a"] and count_marks(report) == (0, 0, 1)
 }
 
 test "one row can't account for two values" {
   query = names("a5 b5 | a5 c5").cap_per_group(1, row => row.group)
-  expect marks(query.check(["b", "b"])) == (1, 1, 0)
+  expect count_marks(query.check(["b", "b"])) == (1, 1, 0)
 }
 
 test "a surplus value gets the reason of the look-alike that's left out" {
   query = names("a9 b8 | c7 | b6").cap_per_group(1, row => row.group)
   report = query.check(["a", "b", "c", "b"])
-  expect report.nearest == ["a", "c", "b"] and marks(report) == (0, 1, 0)
+  expect report.nearest == ["a", "c", "b"] and count_marks(report) == (0, 1, 0)
   expect report.surplus == [Surplus<Text> { row: "b", returned_at: 1, reason: :over_cap }]
 }
 

@@ -1,5 +1,6 @@
 import random
 import ties { Projection }
+import ./helpers { check_standings }
 import ./shown_model { Person, Scene, names }
 
 fn summary(query: Projection<Person, Text>) -> List<Text> {
@@ -37,32 +38,15 @@ test "a value can be required though none of its rows is" {
 }
 
 test "the standings sum up the shown answers in every small world" {
-  for scene in shown_model.small_scenes() { check_standings(scene) }
+  for scene in shown_model.small_scenes() { compare_with_model(scene) }
 }
 
 test "the standings sum up the shown answers in larger worlds" (seed: u32) {
   var rng = random.new(seed)
-  for scene in shown_model.random_scenes(edit rng) { check_standings(scene) }
+  for scene in shown_model.random_scenes(edit rng) { compare_with_model(scene) }
 }
 
-fn check_standings(scene: Scene) {
-  legal = scene.legal_answers()
-  values = scene.shown(scene.world.sorted(scene.world.rows))
-  standings = scene.query().standings()
-  expect standings.map(it => it.row) == Set.of(values).keys()
-
-  for standing in standings {
-    value = standing.row
-    counts = legal.map(answer => answer.count(other => other == value))
-    expect standing.copies == values.count(other => other == value)
-    expect counts.min() == standing.at_least and counts.max() == standing.at_most
-    expect (standing.role() == :required) == legal.all(answer => answer.has(value))
-    expect (standing.role() == :excluded) == not legal.any(answer => answer.has(value))
-    expect (standing.role() == :excluded) == (standing.places is none)
-
-    for at in 0..=values.size {
-      may_stand = standing.places is some(places) and places.has(at)
-      expect may_stand == legal.any(answer => answer.get(at) == value)
-    }
-  }
+fn compare_with_model(scene: Scene) {
+  (sorted, legal) = (scene.shown(scene.world.sorted(scene.world.rows)), scene.legal_answers())
+  check_standings(scene.query().standings(), sorted, legal, (places, at) => places.has(at))
 }

@@ -1,5 +1,6 @@
 import random
 import ties { Places, Query, Standing }
+import ./helpers { check_standings }
 import ./model { Row, World }
 
 test "the rows above a tie at the limit are required, and those in it are optional" {
@@ -26,33 +27,17 @@ test "a row is required if its tie's other rows share one capped group" {
 }
 
 test "the standings sum up the model's answers in every small world" {
-  for world in model.small_worlds() { check_standings(world, world.query()) }
+  for world in model.small_worlds() { compare_with_model(world, world.query()) }
 }
 
 test "the standings sum up the model's answers in larger worlds" (seed: u32) {
   var rng = random.new(seed)
   for world in model.random_worlds(edit rng) {
-    check_standings(world, world.scrambled_query(edit rng))
+    compare_with_model(world, world.scrambled_query(edit rng))
   }
 }
 
-fn check_standings(world: World, query: Query<Row>) {
-  legal = world.legal_answers()
-  standings = query.standings()
-  expect standings.map(it => it.row) == world.sorted(Set.of(world.rows).keys())
-
-  for standing in standings {
-    row = standing.row
-    counts = legal.map(answer => answer.count(other => other == row))
-    expect standing.copies == world.rows.count(other => other == row)
-    expect counts.min() == standing.at_least and counts.max() == standing.at_most
-    expect (standing.role() == :required) == legal.all(answer => answer.has(row))
-    expect (standing.role() == :excluded) == not legal.any(answer => answer.has(row))
-    expect (standing.role() == :excluded) == (standing.places is none)
-
-    for at in 0..=world.rows.size {
-      may_stand = standing.places is some(places) and places.start <= at < places.end
-      expect may_stand == legal.any(answer => answer.get(at) == row)
-    }
-  }
+fn compare_with_model(world: World, query: Query<Row>) {
+  (sorted, legal) = (world.sorted(world.rows), world.legal_answers())
+  check_standings(query.standings(), sorted, legal, (places, at) => places.start <= at < places.end)
 }

@@ -1,9 +1,8 @@
 import random
 import ties { NotANumber, Places, Query, Report }
 import ./counting_model
+import ./helpers { by_tens }
 import ./model { Row }
-
-fn by_tens(rows: [Int]) -> Query<Int> { Query.of(rows).order_by(n => n / 10) }
 
 test "legal rows need no listing" { expect "{by_tens([10, 11]).check([11, 10])}" == "legal" }
 
