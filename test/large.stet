@@ -22,7 +22,7 @@ fn main() {
   check("two rows, alternating", copies, rows.map(n => n % 2), (0, 0, size / 2 - 1))
   check("every other row surplus", no_ties, rows.flat_map(n => [n, -1]), (0, size, 0))
 
-  // However many surplus rows share a gap, the rows around it are shown once.
+  // However many surplus rows share a gap, the rows around it are listed once.
   lines = "{no_ties.limit(size / 2).check(rows)}".lines().size
   if lines != size / 2 + 4 { panic("the listing has {lines} lines") }
 

@@ -1,4 +1,4 @@
-// What the tests share, apart from the models: small queries, ways to read a report, and the checks
+// What the tests share, apart from the models: small inputs, ways to count marks, and the checks
 // that are the same for whole rows and for shown values.
 import ties { Query, Report, Standing }
 import ./model { copies }
@@ -6,23 +6,12 @@ import ./model { copies }
 // Numbers tie if they have the same tens digit.
 pub fn by_tens(rows: [Int]) -> Query<Int> { Query.of(rows).order_by(n => n / 10) }
 
-pub fn alphabetical(rows: [Text]) -> Query<Text> { Query.of(rows).order_by(row => row) }
-
 pub fn numbers_below(end: Size) -> List<Int> { List.filled_by(end, n => n) }
 
 pub fn without<T: Plain>(rows: [T], positions: [Size]) -> List<T> {
   expect Set.of(positions).size == positions.size
   numbers_below(rows.size).filter(at => not positions.has(at)).map(at => rows[at])
 }
-
-// What a report prints for a row, when that's all that it lists.
-pub fn printed<Row: Key + Copy + Owned + Shown>(row: Row) -> Text {
-  report = "{Query<Row>.of([row]).check([])}"
-  report.lines()[1].trim_prefix("+  0  ").trim_suffix("  missing: every legal answer has it")
-}
-
-// The lines after the counts.
-pub fn listed(report: Str) -> List<Text> { report.lines()[1..].map(line => copy line) }
 
 // How many rows are missing, surplus and misplaced.
 pub fn count_marks<Row, Where>(report: Report<Row, Where>) -> (Int, Int, Int) {

@@ -1,4 +1,4 @@
-import ties { Missing, PlaceSet, Projection, Report, Surplus }
+import ties { Missing, Projection, Surplus }
 import ./helpers { count_marks }
 import ./shown_model { names }
 
@@ -124,34 +124,6 @@ test "rows whose group is null share one cap" {
        1  ("c", some("red"))
     -     ("b", none)         surplus: returned at 1, but its group is full
     """
-}
-
-test "a misplaced value's note names all its places, if it has a choice" {
-  query = names("a9 b8 c7 a6 d6 a5")
-  expect query.check(["b", "c", "a", "d", "a", "a"]).describe(name => name) == """
-    illegal: 0 missing, 0 surplus, 1 misplaced. The nearest legal answer:
-    ~  0  a    misplaced: returned out of order at 5, and may stand at 0, 3 to 5
-       1  b
-       2  c
-          ...
-    """
-  expect "{query.check(["a", "c", "a", "d", "a", "b"])}".contains("out of order at 5\n")
-}
-
-// The remainders by 2 of some numbers in order, which came back sorted.
-fn alternating(size: Size) -> Report<Int, PlaceSet> {
-  rows = List.filled_by(size, n => n)
-  Projection.of(rows, n => n % 2).order_by(n => n).check(rows.map(n => n % 2).sorted())
-}
-
-test "a note names ten runs of places at most, so a report stays in proportion to its rows" {
-  ten = "may stand at 1, 3, 5, 7, 9, 11, 13, 15, 17, 19"
-  expect "{alternating(20)}".contains("{ten}\n")
-
-  report = alternating(400)
-  expect "{report}".contains("{ten} and others up to 399\n")
-  expect "{report}".size < 150 * report.nearest.size
-  expect report.misplaced.all(it => it.places.runs().size == 200)
 }
 
 test "verify fails with the report" {

@@ -1,4 +1,6 @@
 import random
+import ties { Report }
+import ./helpers { by_tens }
 import ./model
 
 test "in every small world, exactly the model's answers are accepted" {
@@ -22,4 +24,10 @@ test "in larger worlds, a damaged answer is accepted only if the model gives it"
       expect query.accepts(damaged) == legal.has(damaged)
     }
   }
+}
+
+test "verify fails with the report, and only for illegal rows" {
+  query = by_tens([10, 11, 20]).limit(2)
+  query.verify([11, 10])
+  expect query.verify([11, 20]) fails Report { is_legal: false, nearest: [11, 10], .. }
 }

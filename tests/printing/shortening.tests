@@ -1,10 +1,8 @@
-// How a report that's printed by itself shortens its long rows.
+// Where a report that's printed by itself cuts a long row, and that nothing else changes.
 import random
 import ties { Projection, Query }
-import ./helpers { alphabetical, listed, printed }
-import ./shortening_model { on_screen, shortened, shortened_text }
-
-const required = "missing: every legal answer has it"
+import ./printing_helpers { Doc, alphabetical, listed, printed, required }
+import ./shortening_model { shortened, shortened_text }
 
 test "a row of 60 columns prints whole, and one of 61 is shortened" {
   (a, b) = ("a".repeat(58), "b".repeat(59))
@@ -56,8 +54,6 @@ test "a character that's replaced takes a column" {
   expect printed("\u{202e}".repeat(59)) == "\"{"\u{fffd}".repeat(56)}..."
 }
 
-data Doc { id: Int, title: Text, body: Text }
-
 test "a record is shortened, with no closing quote or bracket" {
   doc = Doc { id: 7, title: "Ties", body: "x".repeat(100) }
   expect printed(doc) == `Doc { id: 7, title: "Ties", body: "` + "{"x".repeat(22)}..."
@@ -77,85 +73,6 @@ test "shown values are shortened, whether they're marked, unmarked or surplus" {
        9  "Result 9: lorem ipsum lorem ipsum lorem ipsum lorem ipsu...
     -     "Result 10: lorem ipsum lorem ipsum lorem ipsum lorem ips...  surplus: returned at 9, but it's past the limit
     """
-}
-
-test "text rows print whole if shortening would hide the whitespace that they differ in" {
-  long = "a".repeat(200)
-  expect listed(
-    "{alphabetical([long, " {long}", "{long}b"]).check([" {long}", "{long} ", "{long}b"])}"
-  )
-    == [
-      "   0  \" {"a".repeat(55)}...",
-      "+  1  \"{long}\"  {required}",
-      "   2  \"{long}b\"",
-      "-     \"{long} \"  surplus: returned at 1, but it isn't a qualifying row",
-    ]
-}
-
-data Hit { id: Int, title: Text, city: Text, score: Int }
-
-test "records print whole if shortening would hide the column that they differ in" {
-  hits = [7, 8].map(id => Hit { id, title: "Query results with ties", city: "Oslo", score: 9 })
-  report = Query.of(hits).order_by(hit => hit.id).check([Hit { ..hits[0], score: 8 }, hits[1]])
-  expect "{report}" == """
-    illegal: 1 missing, 1 surplus, 0 misplaced. The nearest legal answer:
-    +  0  Hit \{ id: 7, title: "Query results with ties", city: "Oslo", score: 9 }  missing: every legal answer has it
-       1  Hit \{ id: 8, title: "Query results with ties", city: "Osl...
-    -     Hit \{ id: 7, title: "Query results with ties", city: "Oslo", score: 8 }  surplus: returned at 0, but it isn't a qualifying row
-    """
-}
-
-fn url(n: Int) -> Text {
-  "https://docs.example.org/reference/queries/sorting-and-limits/section-{n}"
-}
-
-test "URLs under one long path print whole, marked or not, but copies of one don't" {
-  expect listed("{alphabetical([url(1), url(2)]).check([url(2), url(1)])}")
-    == ["~  0  \"{url(1)}\"  misplaced: returned out of order at 1", "   1  \"{url(2)}\""]
-
-  short = "\"{url(1)[..56]}..."
-  expect listed("{alphabetical([url(1)]).check([url(1), url(1)])}") == [
-    "   0  {short}",
-    "-     {short}  surplus: returned at 1, but it was returned more times than it qualifies",
-  ]
-}
-
-test "a row's copies print whole too, if it would look like another row" {
-  long = "a".repeat(200)
-  expect listed("{Query.of(["{long} b", "{long} b", "{long}\tc"]).check([])}") == [
-    "+  0  \"{long} b\"  {required}",
-    "+  1  \"{long} b\"  {required}",
-    "+  2  \"{long}\\x09c\"  {required}",
-  ]
-
-  docs = ["{long} ", "{long}\n"].map(body => Doc { id: 7, title: "Ties", body })
-  expect listed("{Query.of(docs).check([])}")
-    == List.filled_by(2, at => "+  {at}  {docs[at]}  {required}")
-}
-
-test "a row that isn't listed doesn't keep another one whole" {
-  long = "a".repeat(200)
-  rows: List<Text> = [long, "b", "c", "{long} "]
-  query = Query.of(rows).order_by(row => rows.find(row) else panic("it's one of the rows"))
-  expect listed("{query.check(rows[1..])}")
-    == ["+  0  \"{"a".repeat(56)}...  {required}", "   1  \"b\"", "   2  \"c\"", "      ..."]
-}
-
-test "long text rows that differ in their spaces, tabs or line breaks never look alike" {
-  blanks: List<Text> = ["", " ", "  ", "\t", "\n", "\r\n", "\u{85}", "\u{a0}", "\u{2028}"]
-
-  // They differ before the cut, at it, after it or at the very end.
-  at = each(0, 48, 49, 50, 51, 52, 53, 54, 55, 56, 57, 58, 69, 70)
-  rows = blanks.map(blank => "{"a".repeat(at)}{blank}{"a".repeat(70 - at)}")
-  lines = listed("{Query.of(rows).check([])}")
-  seen = Set.of(lines.map(line => on_screen(line.trim_suffix(required)[6..])))
-  expect seen.size == rows.size
-}
-
-test "an invisible character before the cut doesn't tell two rows apart" {
-  start = "a".repeat(56)
-  lines = listed("{Query.of(["{start}\u{200b}\tbcde", "{start} \u{200b}bcde"]).check([])}")
-  expect lines.size == 2 and lines.all(line => line.contains("bcde\""))
 }
 
 // These have to be escaped or replaced, join their neighbors, or look like part of an escape.
@@ -197,7 +114,7 @@ test "any text or record prints as the model does" (seed: u32) {
 test "shortening changes nothing but the rows, and the notes line up after them" (seed: u32) {
   var rng = random.new(seed)
 
-  // These are too varied for two to look alike when shortened. alike_rows.tests has those.
+  // These are too varied for two to print alike when shortened. telling_apart.tests has those.
   rows = List.filled_by(2 + rng.below(15), n => "{any_text(edit rng)}{n}")
   var returned = rows.filter(_ => rng.below(8) > 0)
   if rng.below(2) == 0 { returned.insert(rng.below(returned.size + 1), rows[0]) }

@@ -1,8 +1,10 @@
+// Which rows a report lists, their notes, how those line up, and how large the listing is.
 import random
-import ties { NotANumber, Places, Query, Report }
-import ./counting_model
-import ./helpers { by_tens }
-import ./model { Row }
+import ties { NotANumber, PlaceSet, Places, Projection, Query, Report }
+import ../counting_model
+import ../helpers { by_tens }
+import ../model { Row }
+import ../shown_model { names }
 
 test "legal rows need no listing" { expect "{by_tens([10, 11]).check([11, 10])}" == "legal" }
 
@@ -43,6 +45,34 @@ test "a misplaced row with no ties has just one place" {
     """
 }
 
+test "a misplaced value's note names all its places, if it has a choice" {
+  query = names("a9 b8 c7 a6 d6 a5")
+  expect query.check(["b", "c", "a", "d", "a", "a"]).describe(name => name) == """
+    illegal: 0 missing, 0 surplus, 1 misplaced. The nearest legal answer:
+    ~  0  a    misplaced: returned out of order at 5, and may stand at 0, 3 to 5
+       1  b
+       2  c
+          ...
+    """
+  expect "{query.check(["a", "c", "a", "d", "a", "b"])}".contains("out of order at 5\n")
+}
+
+// The remainders by 2 of some numbers in order, which came back sorted.
+fn alternating(size: Size) -> Report<Int, PlaceSet> {
+  rows = List.filled_by(size, n => n)
+  Projection.of(rows, n => n % 2).order_by(n => n).check(rows.map(n => n % 2).sorted())
+}
+
+test "a note names ten runs of places at most, so a report stays in proportion to its rows" {
+  ten = "may stand at 1, 3, 5, 7, 9, 11, 13, 15, 17, 19"
+  expect "{alternating(20)}".contains("{ten}\n")
+
+  report = alternating(400)
+  expect "{report}".contains("{ten} and others up to 399\n")
+  expect "{report}".size < 150 * report.nearest.size
+  expect report.misplaced.all(it => it.places.runs().size == 200)
+}
+
 test "long runs of unmarked rows are left out" {
   rows = List.filled_by(1000, n => n)
   report = Query.of(rows).order_by(n => n).check(rows.filter(n => n != 500))
@@ -55,6 +85,63 @@ test "long runs of unmarked rows are left out" {
        501  #501
        502  #502
             ...
+    """
+}
+
+fn one_to(last: Size) -> Query<Int> { Query.of(List.filled_by(last, n => n + 1)).order_by(n => n) }
+
+test "a row past the limit lists where the answer should have ended" {
+  expect "{one_to(10).limit(5).check([1, 2, 3, 4, 5, 6])}" == """
+    illegal: 0 missing, 1 surplus, 0 misplaced. The nearest legal answer:
+          ...
+       3  4
+       4  5
+    -     6    surplus: returned at 5, but it's past the limit
+    """
+}
+
+test "a surplus row in the middle lists two rows on each side" {
+  expect "{one_to(10).check([1, 2, 3, 4, 5, 99, 6, 7, 8, 9, 10])}" == """
+    illegal: 0 missing, 1 surplus, 0 misplaced. The nearest legal answer:
+          ...
+       3  4
+       4  5
+       5  6
+       6  7
+          ...
+    -     99   surplus: returned at 5, but it isn't a qualifying row
+    """
+}
+
+test "a row that the offset skips lists where the answer should have started" {
+  expect "{one_to(10).offset(2).check([2, 3, 4, 5, 6, 7, 8, 9, 10])}" == """
+    illegal: 0 missing, 1 surplus, 0 misplaced. The nearest legal answer:
+       0  3
+       1  4
+          ...
+    -     2    surplus: returned at 0, but the offset skips it
+    """
+}
+
+test "a missing row doesn't shift a surplus row away from its neighbors" {
+  expect "{one_to(10).check([2, 3, 4, 5, 6, 7, 8, 99, 9, 10])}" == """
+    illegal: 1 missing, 1 surplus, 0 misplaced. The nearest legal answer:
+    +  0  1    missing: every legal answer has it
+       1  2
+       2  3
+          ...
+       6  7
+       7  8
+       8  9
+       9  10
+    -     99   surplus: returned at 7, but it isn't a qualifying row
+    """
+}
+
+test "an empty answer has no rows to list" {
+  expect "{one_to(4).limit(0).check([1])}" == """
+    illegal: 0 missing, 1 surplus, 0 misplaced. The nearest legal answer:
+    -    1  surplus: returned at 0, but it's past the limit
     """
 }
 
@@ -213,12 +300,6 @@ test "a report's size is in proportion to its rows, however they differ in lengt
 
   // An escaped tab takes a fourth.
   expect "{report}".size <= most + listed.sum(row => row.count("\t"))
-}
-
-test "verify fails with the report, and only for illegal rows" {
-  query = by_tens([10, 11, 20]).limit(2)
-  query.verify([11, 10])
-  expect query.verify([11, 20]) fails Report { is_legal: false, nearest: [11, 10], .. }
 }
 
 test "places and failures print in words" {

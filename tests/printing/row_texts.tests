@@ -1,7 +1,7 @@
-// How a row prints in a report.
-import ties { Query }
-import ./helpers { alphabetical, printed }
-import ./shortening_model { on_screen, shortened, shortened_text }
+// How a row of each type prints in a report.
+import ties { Projection, Query }
+import ./printing_helpers { alphabetical, printed }
+import ./shortening_model { shortened, shortened_text }
 
 test "a report quotes its text rows, so padding shows" {
   expect "{alphabetical(["a", "b"]).check(["a ", "b"])}" == """
@@ -46,21 +46,6 @@ test "the spaces and line breaks that a list leaves alone are told apart too" {
   expect printed(Text("\u{85}")) == "\"\u{fffd}\""
 }
 
-test "text rows that differ in their spaces, tabs or line breaks never look alike" {
-  blanks = List
-    .filled_by(0x11_0000, code => code)
-    .filter_map(code => Char.of(u32(code)))
-    .filter(c => c.is_space())
-
-  // The others could be taken for an escape, a closing quote or rows left out.
-  others: List<Text> = ["", "a", `\`, "n", "x09", `u{a0}`, `u{2028}`, `"`, "..."]
-  pieces = blanks.map(c => "{c}") + others
-  var seen = Map<Text, Text>()
-  for row in pieces.flat_map(first => pieces.map(second => "{first}{second}")) {
-    expect seen.get_or_insert(on_screen(printed(row)), row) == row
-  }
-}
-
 test "text with only ASCII's blanks prints as it does inside a list" (text: Text) {
   row = text.char_list().filter(c => Int(c) < 128 or not c.is_space()).map(c => "{c}").join("")
   expect printed(row) == shortened_text(row)
@@ -79,4 +64,60 @@ test "numbers, records and types that choose their text print as that text" (tex
   pair = Pair { name, score: n }
   expect printed(pair) == shortened("{pair}")
   expect printed(Nickname { name }) == shortened("\"{name}\"")
+}
+
+// Stet only prints optionals and bytes inside something else, but a report on them prints too.
+
+data Person { city: Text?, score: Int }
+
+test "a report on a nullable column prints" {
+  people = [
+    Person { city: "Oslo", score: 9 },
+    Person { city: none, score: 8 },
+    Person { city: "Lima", score: 7 },
+  ]
+  query = Projection.of(people, person => person.city).order_by(person => person.score, :descending)
+  expect "{query.check(["Oslo", none, "Lima"])}" == "legal"
+  expect "{query.check(["Oslo", "Lima"])}" == """
+    illegal: 1 missing, 0 surplus, 0 misplaced. The nearest legal answer:
+       0  some("Oslo")
+    +  1  none          missing: every legal answer has it
+       2  some("Lima")
+    """
+}
+
+test "a report on a binary column prints" {
+  rows: List<List<u8>> = [[1, 2], [3]]
+  expect "{Query.of(rows).order_by(row => row).check(rows[1..])}" == """
+    illegal: 1 missing, 0 surplus, 0 misplaced. The nearest legal answer:
+    +  0  [1, 2]  missing: every legal answer has it
+       1  [3]
+    """
+}
+
+test "any optional or bytes print as inside a list, and are shortened like a record" (
+  text: Text?,
+  number: Int?,
+  bytes: List<u8>,
+  digest: [u8; 20],
+  blob: List<u8>?,
+  byte: u8,
+) {
+  long = text.map(it => "{it}\u{a0}\t".repeat(12))
+  expect_as_listed("{Query.of([text]).check([])}", "{[text]}")
+  expect_as_listed("{Query.of([long]).check([])}", "{[long]}")
+  expect_as_listed("{Query.of([number]).check([])}", "{[number]}")
+  expect_as_listed("{Query.of([some(number)]).check([])}", "{[some(number)]}")
+  expect_as_listed("{Query<List<u8>>.of([bytes]).check([])}", "{[bytes]}")
+  expect_as_listed("{Query.of([digest]).check([])}", "{[digest]}")
+  expect_as_listed("{Projection.of([0], _ => blob).check([])}", "{[blob]}")
+
+  // A byte is Shown, though a list of one isn't.
+  expect_as_listed("{Query.of([byte]).check([])}", "[{byte}]")
+}
+
+// The report has one row, which is the only item of the list.
+fn expect_as_listed(report: Str, list: Str) {
+  row = shortened(list[1..list.size - 1])
+  expect report.lines()[1] == "+  0  {row}  missing: every legal answer has it"
 }
