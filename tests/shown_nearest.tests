@@ -1,9 +1,9 @@
 import random
 import ties { PlaceSet, Report }
 import ./counting_model { Limits }
-import ./helpers { check_marks, reported_distance, without }
-import ./model { Row, World, distance }
-import ./shown_model { Scene, View }
+import ./helpers { check_marks, reported_distance }
+import ./model { distance }
+import ./shown_model { Scene }
 
 test "every report on shown values is true, in any small world" {
   set_time_limit(120s)
@@ -18,55 +18,6 @@ test "every report on shown values is true, in larger worlds" (seed: u32) {
     values = scene.values()
     noise = List.filled_by(rng.below(8), _ => values[rng.below(values.size)])
     check_reports(scene, [noise, scene.damaged_answer(edit rng)])
-  }
-}
-
-test "a legal answer with one value dropped or added gets one mark" (seed: u32) {
-  set_time_limit(120s)
-  var rng = random.new(seed)
-  large = Scene { world: counting_model.large_world(edit rng), view: View.all[rng.below(4)] }
-  crowded = shown_model.crowded_scene(10 + rng.below(90), 1 + rng.below(8), edit rng)
-  for scene in shown_model.random_scenes(edit rng) + [large, crowded] {
-    (query, values) = (scene.query(), scene.values())
-    legal = scene.shown(scene.some_rows(edit rng))
-    expect query.accepts(legal)
-
-    var added = copy legal
-    added.insert(rng.below(legal.size + 1), values[rng.below(values.size)])
-    expect reported_distance(query.check(added)) == (1, 0)
-    if legal.is_empty() { continue }
-    expect reported_distance(query.check(without(legal, [rng.below(legal.size)]))) == (1, 0)
-  }
-}
-
-test "in a few crowded ties, any value that's added at any place gets one mark" (seed: u32) {
-  set_time_limit(120s)
-  var rng = random.new(seed)
-  scene = shown_model.crowded_scene(8 + rng.below(16), 2 + rng.below(2), edit rng)
-  (query, legal) = (scene.query(), scene.shown(scene.some_rows(edit rng)))
-  for at in 0..=legal.size {
-    for value in scene.values() {
-      var added = copy legal
-      added.insert(at, value)
-      expect reported_distance(query.check(added)) == (1, 0)
-    }
-  }
-}
-
-test "where nothing ties, an offset that's out by one gets two marks at most" (seed: u32) {
-  var rng = random.new(seed)
-  for size in 2..20 {
-    crowded = shown_model.crowded_scene(size, 1, edit rng).world
-    rows = List.filled_by(size, score => Row { ..crowded.rows[score], score })
-    pages = [0, 1].map(slip => {
-      Scene { world: World { ..crowded, rows, offset: crowded.offset + slip }, view: :label }
-    })
-
-    for at, page in pages {
-      returned = page.shown(pages[1 - at].some_rows(edit rng))
-      (unmatched, misplaced) = reported_distance(page.query().check(returned))
-      expect unmatched + misplaced <= 2
-    }
   }
 }
 

@@ -1,9 +1,11 @@
-// Shown values that came back in order, but far from their places.
+// Shown values that came back in order get few marks, however far they are from their places: when
+// some were only dropped or only added, and when the offset was wrong.
 import random
 import ties { Projection }
-import ./helpers { count_marks, numbers_below }
+import ./counting_model
+import ./helpers { count_marks, numbers_below, without }
 import ./model { Row, World }
-import ./shown_model { Scene }
+import ./shown_model { Scene, View }
 
 fn status(n: Int, closed: Int) -> Text {
   if n < closed { "closed" } else { "open" }
@@ -32,26 +34,72 @@ test "an ignored cap only gives surplus values" {
   expect count_marks(query.check(rows.map(n => n / 1000))) == (0, 5000, 0)
 }
 
-test "whatever values are dropped from a legal answer, they're only missing" (seed: u32) {
+test "values that are only dropped are only missing, and added ones are only surplus" (seed: u32) {
   set_time_limit(120s)
+  drop_some_values(seed)
+  add_some_values(seed)
+  add_or_drop_one_value(seed)
+  add_each_value_at_each_place(seed)
+}
+
+// `returned` is `legal` with values dropped, or with values added. Each of those gets one mark.
+fn expect_a_mark_for_each(query: Projection<Row, Int>, legal: [Int], returned: [Int]) {
+  added = returned.size - legal.size
+  expect count_marks(query.check(returned)) == (max(-added, 0), max(added, 0), 0)
+}
+
+fn drop_some_values(seed: u32) {
   var rng = random.new(seed)
   for scene in scenes(edit rng) {
     legal = scene.shown(scene.some_rows(edit rng))
     slips = slips_in(legal.size, edit rng)
     returned = numbers_below(legal.size).filter(at => not slips.has(at)).map(at => legal[at])
-    expect count_marks(scene.query().check(returned)) == (slips.size, 0, 0)
+    expect_a_mark_for_each(scene.query(), legal, returned)
   }
 }
 
-test "whatever values are added to a legal answer, they're only surplus" (seed: u32) {
-  set_time_limit(120s)
+fn add_some_values(seed: u32) {
   var rng = random.new(seed)
   for scene in scenes(edit rng) {
     (values, legal) = (scene.values(), scene.shown(scene.some_rows(edit rng)))
-    slips = slips_in(legal.size + 1, edit rng)
     var returned = copy legal
-    for at in slips { returned.insert(at, values[rng.below(values.size)]) }
-    expect count_marks(scene.query().check(returned)) == (0, slips.size, 0)
+    for at in slips_in(legal.size + 1, edit rng) {
+      returned.insert(at, values[rng.below(values.size)])
+    }
+
+    expect_a_mark_for_each(scene.query(), legal, returned)
+  }
+}
+
+// These scenes have any keys, groups and views.
+fn add_or_drop_one_value(seed: u32) {
+  var rng = random.new(seed)
+  large = Scene { world: counting_model.large_world(edit rng), view: View.all[rng.below(4)] }
+  crowded = shown_model.crowded_scene(10 + rng.below(90), 1 + rng.below(8), edit rng)
+  for scene in shown_model.random_scenes(edit rng) + [large, crowded] {
+    (query, values) = (scene.query(), scene.values())
+    legal = scene.shown(scene.some_rows(edit rng))
+    expect query.accepts(legal)
+
+    var added = copy legal
+    added.insert(rng.below(legal.size + 1), values[rng.below(values.size)])
+    expect_a_mark_for_each(query, legal, added)
+    if legal.is_empty() { continue }
+    expect_a_mark_for_each(query, legal, without(legal, [rng.below(legal.size)]))
+  }
+}
+
+// This scene is a few crowded ties.
+fn add_each_value_at_each_place(seed: u32) {
+  var rng = random.new(seed)
+  scene = shown_model.crowded_scene(8 + rng.below(16), 2 + rng.below(2), edit rng)
+  (query, legal) = (scene.query(), scene.shown(scene.some_rows(edit rng)))
+  for at in 0..=legal.size {
+    for value in scene.values() {
+      var added = copy legal
+      added.insert(at, value)
+      expect_a_mark_for_each(query, legal, added)
+    }
   }
 }
 
@@ -105,6 +153,31 @@ test "a long page with the wrong offset gets few marks" {
 
 test "where nothing ties, an offset that's out by n gets 2n marks at most" (seed: u32) {
   set_time_limit(120s)
+  shift_crowded_pages_by_one(seed)
+  shift_pages_by_any_number(seed)
+}
+
+fn expect_few_marks(page: Scene, returned: [Int], slip: Int) {
+  (missing, surplus, misplaced) = count_marks(page.query().check(returned))
+  expect missing + surplus + misplaced <= 2 * slip
+}
+
+fn shift_crowded_pages_by_one(seed: u32) {
+  var rng = random.new(seed)
+  for size in 2..20 {
+    crowded = shown_model.crowded_scene(size, 1, edit rng).world
+    rows = List.filled_by(size, score => Row { ..crowded.rows[score], score })
+    pages = [0, 1].map(slip => {
+      Scene { world: World { ..crowded, rows, offset: crowded.offset + slip }, view: :label }
+    })
+
+    for at, page in pages {
+      expect_few_marks(page, page.shown(pages[1 - at].some_rows(edit rng)), 1)
+    }
+  }
+}
+
+fn shift_pages_by_any_number(seed: u32) {
   var rng = random.new(seed)
   for size in [10 + rng.below(50), 4000 + rng.below(2000)] {
     (run, labels) = (1 + rng.below(3), 2 + rng.below(3))
@@ -122,10 +195,8 @@ test "where nothing ties, an offset that's out by n gets 2n marks at most" (seed
     (first, slip) = (rng.below(size / 4), 1 + rng.below(min(size, 4 << rng.below(10))))
     limit = size / 3 + rng.below(size / 2)
     for (offset, used) in [(first, first + slip), (first + slip, first)] {
-      query = Scene { world: World { rows, cap: 2, offset, limit }, view: :label }.query()
-      returned = capped[min(used, capped.size)..].first_items(limit)
-      (missing, surplus, misplaced) = count_marks(query.check(returned))
-      expect missing + surplus + misplaced <= 2 * slip
+      page = Scene { world: World { rows, cap: 2, offset, limit }, view: :label }
+      expect_few_marks(page, capped[min(used, capped.size)..].first_items(limit), slip)
     }
   }
 }
