@@ -1,7 +1,10 @@
 # ties
-Decides whether returned rows are a legal answer to a sorted, limited or grouped query, when ties allow several answers to be right. It's for tests of databases and search code, which shouldn't fail just because equally ranked rows came back in another order.
+This package checks the rows that a sorted, limited or grouped query returned, when ties allow several answers to be right. It's for tests of databases and search code, which shouldn't fail just because equally ranked rows came back in another order.
 
-Add it to your project with `stet add PATH/TO/ties local/ties`. Then give it all the rows that qualify, describe the query, and pass in what came back:
+An answer is *legal* if some ordering of the ties gives it. For any other answer, you get the nearest legal one, with the missing, surplus and misplaced rows marked.
+
+## Checking an answer
+Add the package to your project with `stet add PATH/TO/ties local/ties`. Then give it all the rows that qualify, describe the query, and pass in what came back. You can save this example as top.stet, and run it with `stet test top.stet`.
 
 ```stet
 import local/ties { Query }
@@ -32,47 +35,55 @@ test "the top three, with at most two from each team" {
 }
 ```
 
+A query sorts its rows, caps each group, skips the offset and then takes the limit, whichever of those you give first.
+
+| To describe it | What the call does |
+|-|-|
+| `Query.of(rows)` | It takes every qualifying row, in any order, duplicates included. With no sort key they all tie, as for `ORDER BY RANDOM()`. |
+| `.order_by(key, direction)` | It adds a sort key, which breaks the ties of the earlier ones. The direction is `:ascending` unless you say `:descending`. |
+| `.order_by_optional(key, nulls, direction)` | It adds a key that may be none. Those rows go `:first` or `:last`, in either direction. |
+| `.cap_per_group(cap, group)` | It keeps the first `cap` rows of each group. A negative cap or a second one panics. |
+| `.offset(n)`, `.limit(n)` | They skip `n` rows, and return at most `n`. A negative number panics, and a second call replaces the first. |
+
+| To ask about it | What you get |
+|-|-|
+| `check(returned)` | You get a `Report`, with `is_legal`, the `nearest` legal answer, and the `missing`, `surplus` and `misplaced` rows. |
+| `accepts(returned)` | You get just the verdict, as a Bool. |
+| `verify(returned)` | The call fails with the `Report` unless the rows are legal. |
+| `standings()` | Each distinct row has a `role()` (`:required`, `:optional` or `:excluded`), the number of copies that an answer has (`at_least` and `at_most`), and the `places` where it can stand. |
+
+A row can be of any type that can be a Map's key. A key or a group is a `pure fn` of its row, so one that keeps a count or reads the clock doesn't compile. Keys are compared with `<`, so text goes by its bytes. To match another collation, return a key such as `name.lower_ascii()`. A key with a NaN in it fails with `NotANumber`.
+
 demo/main.stet is a whole program that uses the package.
 
-## Describing a query
-A query sorts its rows, caps each group, skips the offset and then takes the limit, whichever of those you give first. Each call returns the new query.
+## Reading a report
+The nearest answer has the fewest missing and surplus rows, and then the fewest misplaced ones. As in a diff, a row is misplaced only if it's out of order, and not when a missing or surplus row has shifted it. Positions count from 0.
 
-| Call | What it does |
-|-|-|
-| `Query.of(rows)` | Takes every qualifying row, in any order, duplicates included. With no sort key, they all tie. |
-| `.order_by(key, direction)` | Adds a sort key, which breaks the ties of the earlier ones. The direction is `:ascending` unless you say `:descending`. |
-| `.order_by_optional(key, nulls, direction)` | The same, for a key that may be none. Those rows go `:first` or `:last`, in either direction. |
-| `.cap_per_group(cap, group)` | Keeps only the first `cap` rows of each group. |
-| `.offset(n)`, `.limit(n)` | Skips `n` rows, and returns at most `n`. |
+The listing has two rows on each side of each missing or misplaced row, and "..." for each run that it leaves out. It does the same around each surplus row's gap, which is just after the last unmarked row that was returned before it, or at the start. No row is listed twice, and the surplus rows come last.
 
-A key or a group has to depend on its row alone, since duplicates share one. So it's a `pure fn`: it can look its row up, but one that keeps a count or reads the clock doesn't compile. For `ORDER BY RANDOM()`, give no key.
+`"{report}"` prints each row as a list would, as in `"a\nb"`, `some("Oslo")` or `[1, 2]`. In a text row it also escapes Unicode's other spaces, as in `"a\u{a0}b"`. It shortens a row of more than 60 columns, counting quotes and escapes, to what fits in 57 and then "...", without cutting through a character or a text row's escape. If that would make different rows print alike, each of them is printed whole.
 
-Keys are compared with `<`, so text goes by its bytes. To match another collation, return a key that does, such as `name.lower_ascii()`. A key with a NaN in it fails with `NotANumber`.
+`report.describe(show)` prints whatever your function gives for each row, and never quotes or shortens it. So `describe(row => "{[row]}")` gives each whole row as a list of one, with its quotes. The report's fields hold whole rows too.
 
-A `Query` compares returned rows whole, and a row can be of any type that can be a Map's key. If your query leaves out columns, or its rows hold floats, use a `Projection`, below.
+Even whole rows can print alike. They may differ by a zero-width character, a combining accent, a letter that looks like another, or a no-break space inside a tuple, a record or an optional, or their type's own text may leave out the difference. Compare the report's fields to tell those apart.
 
-## Asking about it
-| Call | What it returns |
-|-|-|
-| `accepts(returned)` | Whether the rows are a legal answer. |
-| `verify(returned)` | Nothing, but it fails with the `Report` if they aren't. A test then prints its raw fields, and not the listing. For a large answer, see "In a failed test". |
-| `check(returned)` | A `Report`, with `is_legal`, the `nearest` legal answer, and its `missing`, `surplus` and `misplaced` rows. Print it with `"{report}"` or `report.describe(show)`. |
-| `standings()` | For each distinct row, its `role()` (`:required`, `:optional` or `:excluded`), how many copies an answer has (`at_least` and `at_most`), and the `places` where it can stand. |
+### In a failed test
+Compare the report with "legal", as the example does. If `stet test` cuts the listing short, all of its lines are in the file that it names after `whole values:`. It names none if you pass `-v`.
 
-Positions count from 0. The nearest answer has the fewest missing and surplus rows, and then the fewest misplaced ones. As in a diff, a row is misplaced only if it's out of order, and not when a missing or surplus row has shifted it.
+A test that fails by `verify` prints the report's raw fields instead, cut short, so some marks may not appear. On a large answer it says even less, because `stet test` tries to write out the whole report, with a copy of `places` for each misplaced value. When 5,000 alternating shown values come back sorted, it says only "a call failed here". With 10,000 it passes its limit of 64 MiB, and calls the test `INCONCLUSIVE`. With 100,000 it runs out of time. The test never passes, but beyond a few thousand values you should compare with "legal", which fails properly on all 100,000 in about two seconds.
 
-Each call on a `Query` takes O(n log n) time, however large a tie is. Checking a million rows takes about two seconds.
+Rows that take more than 64 MiB in all do the same to any `verify`, and to a listing that prints them whole. For those, write `expect query.accepts(returned)`.
 
 ## Returning only some columns
-For a query such as `SELECT city FROM people ORDER BY score DESC LIMIT 3`, start with `Projection.of(rows, show)`. `show` is a `pure fn` that gives what a row shows: a column, a tuple of them, or anything worked out from that row. The other calls are the same as a `Query`'s. Keys and groups still use the whole row, and what's returned, the standings and the reports are in shown values.
+If a query leaves out columns, or its rows hold floats, start with `Projection.of(rows, show)`. `show` is a `pure fn` that gives a row's *shown value*, such as a column or a tuple of them. The other calls are the same. Keys and groups still use the whole row, but the answers, reports and standings hold shown values.
 
 ```stet
 import local/ties { Projection }
 
-data Person { city: Text, score: Int }
+data Person { city: Text, score: F64 }
 
-test "the cities of the top three" {
-  people = [("Oslo", 9), ("Lima", 8), ("Oslo", 7), ("Rome", 7)]
+test "SELECT city FROM people ORDER BY score DESC LIMIT 3" {
+  people = [("Oslo", 9.5), ("Lima", 8.0), ("Oslo", 7.5), ("Rome", 7.5)]
     .map(((city, score)) => Person { city, score })
 
   query = Projection.of(people, person => person.city)
@@ -88,145 +99,49 @@ test "the cities of the top three" {
 }
 ```
 
-Rows that show the same value are *look-alikes*. They're never merged, and each accounts for one returned value at most.
+Rows that show the same value are *look-alikes*, and each accounts for one returned value at most. The standings list each value once, where its best row would be. Its places are a `PlaceSet`, which has `has(at)` and `runs()`, so the types are `Standing<Value, PlaceSet>` and `Report<Value, PlaceSet>`. A misplaced value's note names ten runs of places at most, and then says "and others up to" the last, but its `places` has them all.
 
-- **The standings** list each value once, where its best row would be. Its places may have gaps, so they're a `PlaceSet`, which has `has(at)` and `runs()`, and prints as in "0, 3 to 5". The types are `Standing<Value, PlaceSet>` and `Report<Value, PlaceSet>`, and their `row` fields hold values.
-- **A missing value** says that a tied row would also do only if one that shows something else could take its place.
-- **A surplus value** doesn't qualify if no row shows it, and was returned too often if the nearest answer has all its copies. Otherwise its reason is that of a look-alike that the nearest answer leaves out.
+A missing value says that a tied row would also do only if that row shows something else. A surplus value doesn't qualify if no row shows it, and was returned too often if the nearest answer has all its copies. Otherwise it gets the reason of a look-alike that was left out.
 
-With 100,000 rows, a call usually takes under half a second. The slowest that we've found, where look-alikes link some 50,000 capped groups in one tie and hundreds of values are surplus after it, takes about three seconds. Long values take longer.
+**A shown value can't hold a float,** since it has to be a Map's key. To check returned scores, round them on both sides with one function, such as `(score * 100.0).round().to_int()`. The rows are still sorted by their exact scores. Two close scores round differently if they're on either side of a half, such as 0.125.
 
-### Scores and other floats
-A `Projection`'s rows may hold floats, and a NaN fails only in a sort key. A shown value can't hold one, since it has to be a Map's key. So to check returned scores, round them on both sides with the same function:
+**A report may have more misplaced values than the fewest,** if some look-alikes differ in rank or group. It has none if just dropping values, or just adding them, makes the answer legal. Where nothing ties, an offset that's out by n in either direction gets 2n marks at most. But any other answer whose values are far from their places may get thousands of needless marks, which needn't mean that the sort is at fault. That includes a wrong offset among ties or along with another fault, and a long stretch of dropped values along with an added one.
 
-```stet
-data Hit { title: Text, score: F64 }
+## Speed
+Each call on a `Query` takes O(n log n) time, however large a tie is, and checking a million rows takes about two seconds. A call on a `Projection` of 100,000 rows usually takes under half a second, or longer if the values are long. The slowest that we've found takes about three seconds: look-alikes link some 50,000 capped groups in one tie, and hundreds of values are surplus after it. Printing 100,000 long rows takes about half a second. Time and memory are measured by hand.
 
-// The title, and the score in whole hundredths. That's none for a NaN.
-fn rounded(hit: Hit) -> (Text, Int?) { (hit.title, (hit.score * 100.0).round().to_int()) }
+## What's proved and what's only tested
+The proofs hold for any number of rows, but only for calls that return. Only a `Query`'s `accepts` is proved never to panic. They're made for this project's own types: rows that are numbers or records, keys that are numbers, floats, text or optional numbers, and shown values that are numbers or text. Your types run the same code, but aren't proved again. The main claims are in ties.stet, projection.stet, proved.stet and proved_shown.stet.
 
-test "the two best hits, with their scores" {
-  hits = [("x", 0.9), ("y", 0.5), ("x", 0.5)].map(((title, score)) => Hit { title, score })
-  query = Projection.of(hits, rounded).order_by(hit => hit.score, :descending).limit(2)
+**These are proved for both a `Query` and a `Projection`.**
+- The nearest answer to an illegal one is legal. A `Query`'s `check` also confirms that on every call, and would panic if it weren't.
+- The marks are the whole difference. Each is on the row that it names, no row has two, and the unmarked rows are the same on both sides.
+- A float key is refused just if it has a NaN, whatever the other columns hold, and `NotANumber` names the first such row.
+- The step that shortens a row leaves one of 60 columns or fewer as it is, and ends any other in "...".
 
-  returned = [Hit { title: "x", score: 0.9000001 }, Hit { title: "x", score: 0.4999999 }]
-  expect "{query.check(returned.map(rounded))}" == "legal"
-}
-```
-
-The rows are still sorted by their exact scores. Two scores that are close can round differently if they're on either side of a half, such as 0.125.
-
-### Limits
-- **A report may have more misplaced values than the fewest,** if some look-alikes differ in rank or group. It always has the fewest missing and surplus ones, and two common faults get few marks:
-  - If just taking values out of what was returned gives a legal answer, only surplus values are marked. If just putting values in does, only missing ones are.
-  - Where nothing ties, an offset that's out by n, in either direction, gets 2n marks at most.
-
-  Any other answer whose values came back far from their places may get thousands of misplaced ones that it could do without. That includes a wrong offset among ties, or along with another fault, and a long stretch of dropped values along with an added one. Those marks still turn what was returned into the nearest answer, but needn't mean that the sort is at fault.
-- **A misplaced value's note names ten runs of places at most,** and then says "and others up to" the last. Its `places` has them all. So the listing stays in proportion to the rows, but a test that fails by `verify` may have too many raw fields to print, as "In a failed test" says.
-
-## Reading a report
-A report prints as "legal", or as the counts, the nearest answer and then the surplus rows. It shows two rows of the nearest answer on each side of a missing or misplaced row, and of each surplus row's gap. That gap is just after the last unmarked row that was returned before it, or at the start if there's none. No row is shown twice, and each run of hidden rows is one "...".
-
-`"{report}"` prints each row as it would inside a list. So text is quoted and escaped, as in `"a "` and `"a\nb"`, and numbers, records and types with their own text print as usual. A nullable column prints as `some("Oslo")` or `none`, and a binary one as `[1, 2]`. In a text row, a no-break space and Unicode's other spaces are escaped too, as in `"a\u{a0}b"`. `report.describe(show)` prints what your function gives for each row, with no quotes.
-
-### Long rows
-`"{report}"` shortens any row that's more than 60 columns wide, counting its quotes and escapes. It prints as much of the start as fits in 57 columns, and then "...". It doesn't cut through a character, or through an escape in a text row.
-
-To see the rows whole, use `describe`, which never shortens them. `report.describe(row => "{row}")` prints each row's own text, and `report.describe(row => "{[row]}")` prints it as a list of one, so that text is quoted. The report's fields hold whole rows too.
-
-If listed rows differ, but would look alike once shortened, each of them is printed whole, whatever its type and whether or not it's marked. Copies of one row are still shortened, unless they'd look like a different row.
-
-Different rows can still look alike when they're whole. They may differ by a zero-width character, a combining accent, a letter that looks like another, or a no-break space inside a tuple, a record or an optional, or their type's own text may leave out the difference. Compare the report's fields to tell those apart.
-
-### In a failed test
-A test that fails by `verify` prints the report's raw fields, cut short, so it may show a few missing rows and no sign of the surplus ones. To get the listing, write the test this way:
-
-```stet
-expect "{query.check(returned)}" == "legal"
-```
-
-That failure starts with the counts, as in `illegal: 5 missing, 5 surplus, 0 misplaced`. `stet test` cuts a long listing short on the screen, but all of its lines are in the file that it names after `whole values:`. It doesn't name one if you pass `-v`. Long rows are shortened there too, so to get them whole, compare what `describe` gives with "legal".
-
-**On a large answer, `verify` can leave a failing test inconclusive.** It fails with the whole report, and `stet test` tries to write out all of that, with a copy of `places` for each misplaced value. Say that shown values alternate, but come back sorted:
-
-| Values | What `stet test` says |
-|-|-|
-| 1,000 | The test failed, with the report's raw fields. |
-| 5,000 | The test failed, with just "a call failed here". |
-| 10,000 | `INCONCLUSIVE`: the test "wasn't checked", as it didn't finish within the limit of 64 MiB. |
-| 100,000 | The test "wasn't checked", and ran out of time. |
-
-In each of those the answer was illegal, and the test doesn't pass. So beyond a few thousand shown values, compare the listing with "legal", as above, which fails properly on all 100,000 in about two seconds.
-
-Rows that take more than 64 MiB in all do the same to any `verify`, and to a listing that prints them whole. For those, write `expect query.accepts(returned)`, which gives just the verdict.
-
-## What's proved
-These hold for a `Query` with any number of rows. The claims are in ties.stet and proved.stet. Less is proved of a `Projection`, as the next section says.
-
-**The verdict**
-- `accepts`, `verify` and `is_legal` accept every answer that some ordering of the ties gives, and no other. Duplicates count as many times as they appear. `accepts` never panics.
-- That holds whatever order the calls come in. A sort key only breaks the ties of the earlier ones, the cap comes before the offset and the limit, and a second offset or limit replaces the first.
-- A float key is refused just if one of its values is a NaN, and `NotANumber` names the first such row.
-
-**The standings**
-- Each qualifying row is listed once, in sorted order, with its number of copies.
-- Every legal answer has from `at_least` to `at_most` copies of it, and each of those bounds is met by some legal answer. So it's required just if every legal answer has it, and excluded just if none does.
-- It can stand at each of its `places`, and nowhere else.
-
-**The report**
-- `verify` fails with the same report that `check` gives.
-- The nearest answer is legal. No legal answer has fewer missing or surplus rows, and none with as few has fewer misplaced ones.
-- The marks are the whole difference: each is on the row that it names, no row has two, and the unmarked rows are the same on both sides. A legal answer gets no marks, and an illegal one gets some.
-- A misplaced row's `places` are just those where it can stand.
-- If a missing row is called required, every legal answer has more copies of it than were returned. Otherwise, some legal answer has fewer copies of it than the nearest answer does.
-
-**What's never accepted** (proved.stet and core/proofs/harms.stet). These are proved separately, to catch a mistake in the meaning of "legal".
-- An answer that's out of order, over the limit or over a group's cap.
-- An answer that has a row more times than it qualifies.
-- An answer that lacks a copy of any row, when there's no cap, offset or limit.
-- A page of top scores that's too short, when there's no cap or offset.
-- An answer that has a row but lacks a copy of a strictly better one, unless the cap could have removed that copy. With an offset, this only covers left-out rows that are worse than the answer's first.
-
-**Shortening** (core/printing/shortening.stet)
-- Shortening leaves a row of 60 columns or fewer as it is, and ends any other in "...". That the result fits in 60 columns, where it's cut, and which rows a report shortens are only tested.
-
-### Where the proofs stop
-- The code is generic, and Stet proves it for the types and functions that this project gives it. The rows there are numbers and records, and the keys are numbers, floats, text and optional numbers. Your own types run the same code, but aren't proved again.
-- The proofs are about calls that return. Only a `Query`'s `accepts` is proved never to panic. That the other calls don't, and that every call ends, is tested on up to a million rows (test/large.stet). Time and memory are measured by hand.
-
-### Checked on every call
-`check` also passes its nearest answer to the verdict, and panics if that rejects it. A negative cap, offset or limit panics, and so does a second cap.
-
-### Only tested
-- The reason for each surplus row.
-- How many of a row's missing copies are called required, and that a tied row could take the place of each of the others.
-- Which of several equally near answers is given, and the order of tied rows in the standings.
-- Everything about a printed report, including that it says "legal" just if `is_legal` is true. The proofs are about the report's fields.
-- That the listing shows every mark with the rows around it, tells apart text rows that differ only in whitespace, and stays in proportion to its rows. That shortening never makes different rows look alike, and changes nothing else in it.
-- Printing 100,000 long rows (test/large_rows.stet), which takes about half a second.
-- What a failed test prints (test/failure_text.sh).
-- That a key, a group or a `show` that isn't pure is refused (test/impure_keys.sh).
-
-The verdict, the standings and the marks are also compared with a model that tries every ordering of the ties. It runs on thousands of small queries, on random ones of up to nine rows, and on ones of up to six rows with any keys and groups. The random ones are built by calls in a shuffled order. A second model, which counts, checks the reports on up to 300 rows.
-
-## What's proved of shown values
-The claims are in projection.stet and proved_shown.stet. They hold for any number of rows, and are proved for shown values that are numbers or text. "Where the proofs stop", above, applies here too.
-
-**Checked on every call.** The search for the row behind each returned value isn't proved. Each call checks what the search found, and panics if it's wrong, so a bug there could cause a panic but not a wrong verdict. It's proved that whenever a call returns:
-- `accepts`, `verify` and `is_legal` accept the values just if some ordering of the ties shows them, whatever order the calls come in.
-- Hiding columns doesn't make a legal answer illegal.
-- Hiding columns doesn't excuse leaving out a strictly better row, or passing a group's cap. These are proved separately for the names of top scorers, the first with just a limit and the second with just a cap.
-- No legal answer has fewer missing or surplus values than the nearest one.
+**These are proved for a `Query`, and checked on every call for a `Projection`.** The search for the row behind each shown value isn't proved, but its result is checked, so a bug there could cause a panic but not a wrong verdict.
+- `accepts`, `verify` and `is_legal` accept every legal answer and no other, for the query as it's described above, whatever order its calls come in. Duplicates count as many times as they appear.
+- No legal answer has fewer missing or surplus rows than the nearest one.
 - A legal answer gets no marks, and an illegal one gets some.
 
-**Proved, whatever the search finds**
-- The nearest answer to illegal values is legal, and the marks are the whole difference.
-- A sort key is refused just if it has a NaN, whatever the other columns hold, and `NotANumber` names the first such row.
+**These are proved for a `Query`, and only tested for a `Projection`.**
+- `verify` fails with the same report that `check` gives.
+- No legal answer with as few missing and surplus rows has fewer misplaced ones. For a `Projection`, the tests check the weaker promises above.
+- The standings list each row once, in sorted order, with its number of copies. Every legal answer has from `at_least` to `at_most` of those, and some answer meets each bound. So a row is required just if every legal answer has it, and excluded just if none does.
+- A row can stand at each of its `places`, in a standing or a report, and nowhere else.
+- If a missing row is called required, every legal answer has more copies of it than were returned. Otherwise, some legal answer has fewer than the nearest one. For a `Projection`, the tests check its own rule for missing values, above.
 
-**Only tested**
-- That those checks never panic, on up to 100,000 rows (test/large_shown.stet).
-- That `verify` fails with the same report that `check` gives, and how that report prints.
-- The standings, and every note: which missing values are required, each surplus value's reason, and a misplaced value's places.
-- The number of misplaced values: that it's the fewest if look-alikes share their rank and group, that there are none if values were only dropped or only added, and the marks for a wrong offset.
+**These harms are ruled out separately,** to catch a mistake in the meaning of "legal" (see also core/proofs/harms.stet).
+- A `Query` never accepts an answer that's out of order, is over the limit or a group's cap, or has a row more times than it qualifies.
+- It never accepts one that lacks a copy of a row when there's no cap, offset or limit, or a page of top scores that's too short when there's no cap or offset.
+- It never accepts one that has a row but lacks a copy of a strictly better one, unless the cap could have removed that copy. With an offset, this only covers left-out rows that are worse than the answer's first.
+- Hiding columns never makes a legal answer illegal. For the names of top scorers, it doesn't excuse leaving out a better row when there's just a limit, or passing the cap when there's just a cap. These rely on a `Projection`'s check on every call.
 
-The verdict, the standings and the reports are also compared with the model that tries every ordering, on the same small queries and on random ones of up to nine rows.
+**These are only tested.**
+- Each surplus row gets the right reason. The right number of a row's missing copies are called required, and a tied row could replace each of the others.
+- The same one of several equally near answers is given each time, and tied rows keep their order in the standings.
+- A report prints as this page says, and says "legal" just if it is. That covers which rows are listed, which are shortened and where, telling them apart, and the listing's size.
+- Calls end without a panic, on up to a million whole rows or 100,000 shown values.
+- A failed test prints what's described above, a function that isn't pure is refused, and the examples on this page pass.
+
+The tests also compare verdicts, standings and reports with a model that tries every ordering of the ties. It runs on thousands of small queries, and on random ones of up to nine rows, or six with any keys and groups. A second model, which counts, checks reports on up to 300 rows.
